@@ -1,0 +1,61 @@
+// Reads a tree from the disk. Everything is reached through open folders, and no link is followed.
+import file_details
+import file_trees
+import io
+import sha256
+import unix
+import ./entries { Content, Device, Entry }
+
+// Returns every entry of the tree, starting with its top. Fails if any of it can't be read.
+pub fn read_tree(path: Path) -> List<Entry> {
+  top = io.Folder.open_to_read(path)
+  var found: List<Entry> = [
+    Entry { path: [], mode: file_details.metadata_of(top).mode, content: :folder },
+  ]
+
+  file_trees.walk_in(top, visit => {
+    match visit.event {
+      :found(_) => found.push(read_entry(visit))
+      :failed(reason) => fail file_trees.error_at(visit, reason)
+      :leaving(..) => {}
+    }
+
+    :enter
+  }) catch e {
+    // The walk's paths start at the top, and the user also needs to know which tree it is.
+    fail top.error(e.path, e.reason)
+  }
+
+  found
+}
+
+fn read_entry(visit: file_trees.WalkEntry) -> Entry {
+  metadata = file_trees.metadata_of(visit) else fail file_trees.error_at(visit, :changed)
+
+  // The walk enters a folder only if it was one when it was listed.
+  if visit.event is :found(kind) and kind != metadata.kind {
+    fail file_trees.error_at(visit, :changed)
+  }
+
+  content: Content = match metadata.kind {
+    :folder => :folder
+    :file => read_file(visit, metadata)
+    :link => :link(file_trees.link_target_of(visit))
+    :pipe => :pipe
+    :socket => :socket
+    :char_device => :char_device(Device { major: metadata.major, minor: metadata.minor })
+    :block_device => :block_device(Device { major: metadata.major, minor: metadata.minor })
+    :unknown => fail file_trees.error_at(visit, :unsupported)
+  }
+
+  Entry { path: copy visit.relative_path, mode: metadata.mode, content }
+}
+
+fn read_file(visit: file_trees.WalkEntry, seen: unix.Metadata) -> Content {
+  file = file_trees.open_entry(visit) else fail file_trees.error_at(visit, :changed)
+  if not file_details.metadata_of(file).is_same_file(seen) { fail file.error(:changed) }
+
+  var hash = sha256.Sha256.new()
+  file.fail_if_changed(() => file.read_with(chunk => hash.add(chunk)))
+  :file(hash.size(), hash.digest())
+}
