@@ -69,3 +69,17 @@ expect escaped([0xff, 0x1b, 0xc2, 0x9b]) == `\xff\x1b\xc2\x9b`
 test "different names are written differently" (a: List<u8>, b: List<u8>) {
   expect (escaped(a) == escaped(b)) == (a == b)
 }
+
+// Orders paths as a walk does, so that each folder is followed directly by all that's inside it.
+pub fn is_before(first: [u8], second: [u8]) -> Bool {
+  for at in 0..min(first.size, second.size) {
+    if first[at] != second[at] {
+      return second[at] != '/' and (first[at] == '/' or first[at] < second[at])
+    }
+  }
+
+  first.size < second.size
+}
+
+expect is_before("", "a") and is_before("a", "a/b") and is_before("a/b", "a.txt")
+expect not is_before("a", "a") and not is_before("a.txt", "a/b")

@@ -19,12 +19,12 @@ test "a survey has each entry's type, mode and contents, and follows no link" wi
     file_details.make_pipe("tv/events", 0o600)
     expect run_command("survey tv") == CommandResult {
       stdout: lines([
-        "folder\t0755\t0\t-\t/",
-        "folder\t0755\t0\t-\t/bin",
-        "file\t4755\t5\t{hello_digest}\t/bin/su",
-        "link\t0777\t13\t/no/such\\x20file\t/broken",
-        "pipe\t0600\t0\t-\t/events",
-        "link\t0777\t13\t/here/outside\t/out",
+        "folder\t0755\t0\t-\t/\ttv",
+        "folder\t0755\t0\t-\t/bin\ttv",
+        "file\t4755\t5\t{hello_digest}\t/bin/su\ttv",
+        "link\t0777\t13\t/no/such\\x20file\t/broken\ttv",
+        "pipe\t0600\t0\t-\t/events\ttv",
+        "link\t0777\t13\t/here/outside\t/out\ttv",
       ]),
     }
   })
@@ -48,5 +48,22 @@ test "a tree has to be a folder" with scenarios {
     expect run_command("survey notes")
       == CommandResult { exit_code: 1, stderr: "layers: \"notes\": it isn't a folder\n" }
     expect run_command("survey").exit_code == 2
+  })
+}
+
+test "a survey says which trees share each variant" with scenarios {
+  with_tool(() => {
+    for tree in ["eu/q80", "eu/q 90", "us/q80"] { write_file("{tree}/logo", "hello") }
+    file_details.chmod("us/q80/logo", 0o600)
+    expect run_command("survey eu/q80 us/q80 'eu/q 90/.'") == CommandResult {
+      stdout: lines([
+        "folder\t0755\t0\t-\t/\teu-q80 us-q80 eu-q\\x2090",
+        "file\t0644\t5\t{hello_digest}\t/logo\teu-q80 eu-q\\x2090",
+        "file\t0600\t5\t{hello_digest}\t/logo\tus-q80",
+      ]),
+    }
+
+    expect run_command("survey eu ./eu")
+      == CommandResult { exit_code: 1, stderr: "layers: two trees would both be named eu\n" }
   })
 }
