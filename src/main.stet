@@ -1,20 +1,26 @@
 // The command line of `layers`.
 import cli
-import cores
 import io
 import ./names
+import ./plan_folder
 import ./scan
-import ./survey { Survey }
 
 // Surveys software trees, and proposes shared layers from which each can be rebuilt exactly.
 data Options { command: Command }
 
 type Command =
-  | survey(trees: Trees)  // list each entry, with the trees that have it
+  | survey(trees: Trees)             // list each entry, with the trees that have it
+  | plan(trees: Trees, PlanOptions)  // propose layers, and save them with each model's remainder
+
+data PlanOptions {
+  out: cli.File,     // the folder to create
+  layers: Size = 8,  // the most layers to propose
+}
 
 type Trees = List<cli.File> where it.size > 0
 
 Options is cli.Cli { command as "COMMAND" }
+PlanOptions is cli.Cli { out as "-o --out PLAN", layers as "-n --layers" }
 
 // A path such as "." doesn't spell out its folder's name, so the disk is asked for that.
 fn spelled_out(tree: cli.File) -> Text {
@@ -26,25 +32,21 @@ fn model_names(trees: [cli.File]) -> List<Text> {
   names.model_names(trees.map(tree => spelled_out(tree)))
 }
 
-fn survey_trees(paths: [Path]) -> Survey {
-  cores.fold(
-    paths,
-    :in_order,
-    Survey.new(),
-    path => scan.read_tree(path),
-    (edit survey, take found) => survey.add_tree(found),
-  )
-}
-
 fn print_survey(trees: [cli.File]) {
   models = model_names(trees)
-  survey = survey_trees(trees.map(tree => tree.path()))
+  survey = scan.survey_trees(trees.map(tree => tree.path()))
   io.with_stdout(add => survey.each_line(models, add))
+}
+
+fn make_plan(trees: [cli.File], options: PlanOptions) {
+  paths = trees.map(tree => tree.path())
+  _ = plan_folder.create(options.out.path(), paths, model_names(trees), options.layers)
 }
 
 fn run(command: Command) {
   match command {
     :survey(trees) => print_survey(trees)
+    :plan(trees, options) => make_plan(trees, options)
   }
 }
 

@@ -1,7 +1,11 @@
 // These tests run the real main on a simulated machine.
 import file_details
+import io
 import system
-import server/scenarios { CommandResult, main_host, run_command, write_file }
+import server/scenarios {
+  CommandResult, check_all_or_nothing, check_concurrent, main_host, read_file, run_command,
+  write_file,
+}
 
 const hello_digest = "2cf24dba5fb0a30e26e83b2ac5b9e29e1b161e5c1fa7425e73043362938b9824"
 
@@ -65,5 +69,84 @@ test "a survey says which trees share each variant" with scenarios {
 
     expect run_command("survey eu ./eu")
       == CommandResult { exit_code: 1, stderr: "layers: two trees would both be named eu\n" }
+  })
+}
+
+const fleet = "q80-eu q90-eu q80-us"
+
+fn with_fleet(scene: fn()) {
+  with_tool(() => {
+    for model in fleet.words() {
+      write_file("{model}/bin/tv", "the same everywhere")
+      write_file("{model}/model", model)
+      write_file("{model}/tuner", if model.ends_with("eu") { "DVB-T2" } else { "ATSC" })
+    }
+
+    scene()
+  })
+}
+
+// The paths in a listing.
+fn listed(path: Str) -> List<Text> {
+  listing = read_file(path) else panic("{path} is missing")
+  listing.lines().map(line => Text(line.cut_last('\t').1 else ""))
+}
+
+test "a plan has each layer's contents and each model's remainder" with scenarios {
+  with_fleet(() => {
+    expect run_command("plan {fleet} --out plan").exit_code == 0
+    expect io.list_names("plan/layers") == ["1-all.tar", "1-all.txt", "2-eu.tar", "2-eu.txt"]
+    expect listed("plan/layers/1-all.txt") == ["/", "/bin", "/bin/tv"]
+    expect listed("plan/layers/2-eu.txt") == ["/tuner"]
+    expect listed("plan/remainders/q80-eu.txt") == ["/model"]
+    expect listed("plan/remainders/q80-us.txt") == ["/model", "/tuner"]
+    expect read_file("plan/survey.txt") == run_command("survey {fleet}").stdout
+  })
+}
+
+test "what doesn't fit in the layers allowed stays in the remainders" with scenarios {
+  with_fleet(() => {
+    expect run_command("plan {fleet} --out plan --layers 1").exit_code == 0
+    expect io.list_names("plan/layers") == ["1-all.tar", "1-all.txt"]
+    expect listed("plan/remainders/q80-eu.txt") == ["/model", "/tuner"]
+    expect run_command("plan {fleet} --out other --layers -1").exit_code == 2
+  })
+}
+
+test "a plan never goes inside a tree, or over anything" with scenarios {
+  with_fleet(() => {
+    write_file("mine/notes", "keep")
+    file_details.make_symlink("q90-eu/bin", "shortcut")
+    before = main_host().edit_disk(disk => disk.files)
+    inside = CommandResult {
+      exit_code: 1,
+      stderr: "layers: the plan would be inside the tree of q90-eu\n",
+    }
+
+    expect run_command("plan {fleet} --out q90-eu/plan") == inside
+    expect run_command("plan {fleet} --out shortcut/plan") == inside
+    expect run_command("plan {fleet} --out mine")
+      == CommandResult { exit_code: 1, stderr: "layers: \"mine\": it already exists\n" }
+    expect main_host().edit_disk(disk => disk.files) == before
+  })
+}
+
+test "a plan that fails leaves nothing behind" with scenarios {
+  with_fleet(() => {
+    file_details.chmod("q80-us/tuner", 0)
+    before = io.list_names(".")
+    expect run_command("plan {fleet} --out plan")
+      == CommandResult { exit_code: 1, stderr: "layers: \"q80-us/tuner\": access is denied\n" }
+    expect io.list_names(".") == before
+  })
+}
+
+test "whatever fails, a plan is whole or absent" with scenarios {
+  with_fleet(() => check_all_or_nothing("plan q80-eu q90-eu --out plan"))
+}
+
+test "of two plans for one folder, only one is saved" with scenarios {
+  with_fleet(() => {
+    check_concurrent("plan q80-eu q90-eu --out plan", "plan q80-us --out plan", busy: ["busy"])
   })
 }

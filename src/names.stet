@@ -1,4 +1,5 @@
-// Gives the models names that engineers will recognize.
+// Gives the models and layers names that engineers will recognize.
+import bitset { BitSet }
 
 pub data SameName { name: Text }
 
@@ -41,3 +42,40 @@ fn first_repeat(names: [Text]) -> Text? {
 expect model_names(["trees/q80/", "../q90", "/"]) == ["q80", "q90", "root"]
 expect model_names(["eu/q80/fs", "us/q80/fs", "x"]) == ["eu-q80-fs", "us-q80-fs", "x"]
 expect model_names(["q80", "./q80/"]) fails SameName { name: "q80" }
+
+// Numbers a layer, and adds a word if one describes it: "all", or a word that's in the names of
+// exactly its models, as "eu" may be. The name is safe to use in a shell.
+pub fn layer_name(number: Int, trees: BitSet, models: [Text]) -> Text {
+  if trees.count() == models.size { return "{number}-all" }
+
+  for word in words(models[trees.first_from(0) else panic("a layer has trees")]) {
+    if List
+        .filled_by(models.size, tree => tree)
+        .all(tree => words(models[tree]).has(word) == trees.has(tree)) {
+      return "{number}-{word}"
+    }
+  }
+
+  "{number}"
+}
+
+const separators = ascii_set(" -_.+,")
+
+fn words(name: Str) -> List<Text> {
+  var found = List<Text>()
+  for word in name.split_in(separators) {
+    if not word.is_empty() and word.bytes.all(byte => byte.is_letter() or byte.is_digit()) {
+      found.push(word)
+    }
+  }
+
+  found
+}
+
+test "a layer is named after what sets its models apart" {
+  models: List<Text> = ["q80-eu", "q90_eu", "q80-us", "q70-europe"]
+  expect layer_name(1, BitSet.of([0, 1, 2, 3]), models) == "1-all"
+  expect layer_name(2, BitSet.of([0, 1]), models) == "2-eu"
+  expect layer_name(3, BitSet.of([0, 2]), models) == "3-q80"
+  expect layer_name(4, BitSet.of([0, 1, 2]), models) == "4"
+}

@@ -1,10 +1,23 @@
-// Reads a tree from the disk. Everything is reached through open folders, and no link is followed.
+// Reads trees from the disk. Everything is reached through open folders, and no link is followed.
+import cores
 import file_details
 import file_trees
 import io
 import sha256
 import unix
 import ./entries { Content, Device, Entry }
+import ./survey { Survey }
+
+// Reads several trees at a time, and numbers them in the order given.
+pub fn survey_trees(paths: [Path]) -> Survey {
+  cores.fold(
+    paths,
+    :in_order,
+    Survey.new(),
+    path => read_tree(path),
+    (edit survey, take found) => survey.add_tree(found),
+  )
+}
 
 // Returns every entry of the tree, starting with its top. Fails if any of it can't be read.
 pub fn read_tree(path: Path) -> List<Entry> {

@@ -1,0 +1,25 @@
+import file_details
+import system { FakeDisk }
+import ./scan
+
+with Fs, Disk, FileInfo, FileControl = FakeDisk.new()
+
+test "a file that has changed since the survey isn't packed" {
+  Fs.files["tv/logo"] = "hello".bytes
+  surveyed = scan.read_tree("tv")
+  Fs.files["tv/logo"] = each("jello", "hell", "").bytes
+  expect pack(io.Folder.open_to_read("tv"), surveyed, _ => {}) fails io.Error {
+    path: "tv/logo",
+    reason: :changed,
+    ..,
+  }
+}
+
+test "a file that has become a link isn't followed" {
+  Fs.files["tv/logo"] = "hello".bytes
+  Fs.files["other"] = "hello".bytes
+  surveyed = scan.read_tree("tv")
+  io.remove("tv/logo")
+  file_details.make_symlink("/here/other", "tv/logo")
+  expect pack(io.Folder.open_to_read("tv"), surveyed, _ => {}) fails io.Error { reason: :link, .. }
+}

@@ -1,0 +1,95 @@
+// Surveys the trees, and saves a plan for them as a new folder, which appears whole or not at all.
+import file_trees { TreeWriter }
+import io
+import json
+import system
+import ./archive
+import ./entries { Entry }
+import ./manifest { Amount, Layer, Manifest, Model }
+import ./names
+import ./plan { Plan }
+import ./scan
+import ./search
+
+pub data InsideTree { model: Text }
+
+pub InsideTree is Shown {
+  fn text(self) -> LogLine { "the plan would be inside the tree of {@model}" }
+}
+
+// The plan is private to its owner, since an archive may hold files that only their owner could
+// read.
+const folder_options = system.TreeOptions {
+  max_total_bytes: Size.largest(),
+  max_entries: Size.largest(),
+  allow_control_chars: true,
+  mode: 0o600,
+}
+
+// `models` has a name for each of `trees`.
+pub fn create(out: Path, trees: [Path], models: [Text], layer_limit: Size) -> Manifest {
+  require trees.size == models.size
+
+  for index, tree in trees {
+    if io.is_within(out, tree) { fail InsideTree { model: models[index] } }
+  }
+
+  // The survey is slow, so it waits until `out` is known to be free.
+  var described = Manifest { layers: [], models: [] }
+  file_trees.save_tree_with(out, folder_options, folder => {
+    survey = scan.survey_trees(trees)
+    folder.add_file("survey.txt", add => survey.each_line(models, add))
+
+    plan = Plan.new(survey, search.choose_layers(survey, layer_limit))
+    described.layers = add_layers(edit folder, plan, trees, models)
+    described.models = add_remainders(edit folder, plan, trees, models, described.layers)
+    folder.add_file(manifest.file_name, add => add("{json.pretty(json.encode(described))}\n"))
+  })
+
+  described
+}
+
+fn add_layers(edit folder: TreeWriter, plan: Plan, trees: [Path], models: [Text]) -> List<Layer> {
+  var layers = List<Layer>()
+  for index, users in plan.layers {
+    name = names.layer_name(index + 1, users, models)
+    members = users.list()
+
+    // Each of a layer's trees has all of its entries, so the first will do.
+    contents =
+      add_part(edit folder, manifest.layer_stem(name), trees[members[0]], plan.layer_entries(index))
+    layers.push(Layer { name, models: members.map(tree => models[tree]), contents })
+  }
+
+  layers
+}
+
+fn add_remainders(
+  edit folder: TreeWriter,
+  plan: Plan,
+  trees: [Path],
+  models: [Text],
+  layers: [Layer],
+) -> List<Model> {
+  var described = List<Model>()
+  for tree, name in models {
+    remainder = add_part(
+      edit folder,
+      manifest.remainder_stem(name),
+      trees[tree],
+      plan.remainder_entries(tree),
+    )
+    used = layers.filter(layer => layer.models.has(name)).map(layer => layer.name)
+    described.push(Model { name, layers: used, remainder })
+  }
+
+  described
+}
+
+// Adds a layer or a remainder, with the files' bytes taken from `tree`.
+fn add_part(edit folder: TreeWriter, stem: Str, tree: Path, part: [Entry]) -> Amount {
+  top = io.Folder.open_to_read(tree)
+  folder.add_file("{stem}.tar", add => archive.pack(top, part, add))
+  folder.add_file("{stem}.txt", add => for entry in part { add("{entry.line()}\n") })
+  Amount { entries: part.size, bytes: part.sum(entry => entry.bytes()) }
+}
