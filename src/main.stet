@@ -40,7 +40,8 @@ fn print_survey(trees: [cli.File]) {
 
 fn make_plan(trees: [cli.File], options: PlanOptions) {
   paths = trees.map(tree => tree.path())
-  _ = plan_folder.create(options.out.path(), paths, model_names(trees), options.layers)
+  report = plan_folder.create(options.out.path(), paths, model_names(trees), options.layers)
+  io.with_stdout(add => add(report))
 }
 
 fn run(command: Command) {

@@ -113,6 +113,27 @@ test "what doesn't fit in the layers allowed stays in the remainders" with scena
   })
 }
 
+test "the report says what each layer saves, and what more layers could" with scenarios {
+  with_fleet(() => {
+    report = lines([
+      "Surveyed  91 B  in 3 trees",
+      "Stored    53 B  in 1 layer and the remainders",
+      "Saved     38 B  of the 44 B that unlimited layers would save",
+      "",
+      "Layer  Entries  Size  Saves  Models",
+      "1-all        3  19 B   38 B  3 of 3",
+      "",
+      "Model   Own entries  Own size  Layers",
+      "q80-eu            2      12 B  1-all",
+      "q90-eu            2      12 B  1-all",
+      "q80-us            2      10 B  1-all",
+    ])
+
+    expect run_command("plan {fleet} -o plan -n 1") == CommandResult { stdout: report }
+    expect read_file("plan/report.txt") == report
+  })
+}
+
 test "a plan never goes inside a tree, or over anything" with scenarios {
   with_fleet(() => {
     write_file("mine/notes", "keep")

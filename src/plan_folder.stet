@@ -8,6 +8,7 @@ import ./entries { Entry }
 import ./manifest { Amount, Layer, Manifest, Model }
 import ./names
 import ./plan { Plan }
+import ./report
 import ./scan
 import ./search
 
@@ -26,8 +27,8 @@ const folder_options = system.TreeOptions {
   mode: 0o600,
 }
 
-// `models` has a name for each of `trees`.
-pub fn create(out: Path, trees: [Path], models: [Text], layer_limit: Size) -> Manifest {
+// Returns the plan's report. `models` has a name for each of `trees`.
+pub fn create(out: Path, trees: [Path], models: [Text], layer_limit: Size) -> Text {
   require trees.size == models.size
 
   for index, tree in trees {
@@ -35,18 +36,25 @@ pub fn create(out: Path, trees: [Path], models: [Text], layer_limit: Size) -> Ma
   }
 
   // The survey is slow, so it waits until `out` is known to be free.
-  var described = Manifest { layers: [], models: [] }
+  var summary = ""
   file_trees.save_tree_with(out, folder_options, folder => {
     survey = scan.survey_trees(trees)
     folder.add_file("survey.txt", add => survey.each_line(models, add))
 
     plan = Plan.new(survey, search.choose_layers(survey, layer_limit))
-    described.layers = add_layers(edit folder, plan, trees, models)
-    described.models = add_remainders(edit folder, plan, trees, models, described.layers)
+    layers = add_layers(edit folder, plan, trees, models)
+    described = Manifest {
+      layers,
+      models: add_remainders(edit folder, plan, trees, models, layers),
+    }
+
     folder.add_file(manifest.file_name, add => add("{json.pretty(json.encode(described))}\n"))
+
+    summary = report.describe(described, survey.unique_bytes())
+    folder.add_file("report.txt", add => add(summary))
   })
 
-  described
+  summary
 }
 
 fn add_layers(edit folder: TreeWriter, plan: Plan, trees: [Path], models: [Text]) -> List<Layer> {

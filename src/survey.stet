@@ -26,6 +26,13 @@ pub fn Survey.add_tree(edit self, found: [Entry]) {
   @tree_count += 1
 }
 
+// What the trees would take if every entry were stored once.
+pub fn Survey.unique_bytes(self) -> Int {
+  var total = 0
+  for entry, _ in @holders { total += entry.bytes() }
+  total
+}
+
 // Passes on a line for each entry, which ends with the trees that have it. Lines are in order of
 // path, so the variants of a file are side by side.
 pub fn Survey.each_line<E>(self, names: [Text], add: fn([u8]) fails E) fails E {
