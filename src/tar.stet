@@ -108,3 +108,70 @@ fn Field.put_number(self, edit block: [u8], number: Size) {
   digits[0] |= 0x80
   @put(edit block, digits)
 }
+
+pub data Malformed {}
+
+// Reads what `entry_start` wrote, and returns none at the archive's end. `next` gives the archive's
+// next bytes, as many as it's asked for. A header has no digest, so a file's is left as zeros.
+pub fn read_entry_start<E>(next: fn(Size) -> List<u8> fails E) -> Entry? {
+  var block = next(block_size)
+  if block.all(byte => byte == 0) { return none }
+
+  var written = copy block, long_target: List<u8>? = none, long_name: List<u8>? = none
+  for kind in [Kind.long_target, Kind.long_name] {
+    if block[flag_field.at] != kind.flag { continue }
+    value = next(size_field.number(block).round_up(block_size))
+    if kind is :long_target {
+      long_target = until_zero(value)
+    } else {
+      long_name = until_zero(value)
+    }
+
+    block = next(block_size)
+    written.extend(value)
+    written.extend(block)
+  }
+
+  name = long_name else until_zero(name_field.bytes(block))
+  entry = Entry {
+    path: (name.strip_prefix("./") else fail Malformed {}).trim_chars("/"),
+    mode: entries.Mode.of(mode_field.number(block)) else fail Malformed {},
+    content: read_content(block, long_target else until_zero(target_field.bytes(block))),
+  }
+
+  // This covers the checksums, and every field that wasn't read.
+  if entry_start(entry) != written { fail Malformed {} }
+  entry
+}
+
+fn read_content(block: [u8], target: [u8]) -> Content {
+  device = Device { major: major_field.number(block), minor: minor_field.number(block) }
+  match Kind.all.first_where(kind => kind.flag == block[flag_field.at]) else fail Malformed {} {
+    :file => :file(size_field.number(block), [0; 32])
+    :link => :link(target)
+    :char_device => :char_device(device)
+    :block_device => :block_device(device)
+    :folder => :folder
+    :pipe => :pipe
+    :long_name | :long_target => fail Malformed {}
+  }
+}
+
+fn until_zero(bytes: [u8]) -> List<u8> { copy bytes[..bytes.find_or_end(0)] }
+
+fn Field.bytes(self, block: [u8]) -> [u8] { block[@at..@at + @size] }
+
+fn Field.number(self, block: [u8]) -> Size {
+  digits = @bytes(block)
+  if digits[0] < 0x80 {
+    return Size.of(until_zero(digits).parse_digits(8) else fail Malformed {}) else fail Malformed {}
+  }
+
+  var number: Size = 0
+  for byte in digits[1..] {
+    number = Size.of(number.checked_mul(256)?.checked_add(byte) else fail Malformed {})
+      else fail Malformed {}
+  }
+
+  number
+}

@@ -25,3 +25,46 @@ test "a name of over 100 bytes has blocks of its own" {
 
 expect entry_start(Entry { path: "s".bytes, mode: 0o755, content: :socket }) is none
 expect [0, 1, 511, 512].map(size => padding(size).size) == [0, 511, 1, 0]
+
+fn read_start(bytes: [u8]) -> Entry? {
+  var at = 0
+  read_entry_start(size => {
+    piece = bytes.slice(at, at + size) else fail Malformed {}
+    at += size
+    copy piece
+  })
+}
+
+// Lengths on both sides of a field's size and a block's.
+fn long_text(length: Size) -> List<u8> { List.filled(length, u8(0xe9)) }
+
+test "an entry reads back as it was written" {
+  path = long_text(each(0, 1, 97, 98, 99, 509, 510, 5000))
+  device = Device { major: 4095, minor: each(0, 1 << 21) }
+  contents: List<Content> = [
+    :folder,
+    :pipe,
+    :char_device(device),
+    :block_device(device),
+    :file(1 << 33, [0; 32]),
+    :file(0, [0; 32]),
+    :link(long_text(100)),
+    :link(long_text(101)),
+    :link(long_text(512)),
+  ]
+
+  for content in contents {
+    entry = Entry { path, mode: 0o7777, content }
+    expect read_start(entry_start(entry) else []) == entry
+  }
+
+  expect read_start(archive_end()) is none
+}
+
+test "a change to any byte of a header is noticed" (position: u16, byte: u8) {
+  var block = file_start("bin/su", 5)
+  at = Int(position) % block_size
+  if block[at] == byte { return }
+  block[at] = byte
+  expect read_start(block) fails Malformed {}
+}
