@@ -41,3 +41,39 @@ fn add_contents<E>(
   if hash.size() != size or hash.digest() != digest { fail source.error(:changed) }
   add(tar.padding(size))
 }
+
+// An entry in an archive. A file's bytes start at the offset `at`.
+pub data Member { entry: Entry, at: Size }
+
+// Packs an entry of the archive `source` into another.
+pub fn repack<E>(source: io.File, member: Member, add: fn([u8]) fails E) {
+  add(tar.entry_start(member.entry) else panic("an archive holds no socket"))
+  if member.entry.content is :file(size, digest) {
+    add_contents(source, member.at, size, digest, add)
+  }
+}
+
+// Reads the whole archive, and works out each file's digest.
+pub fn read_members(source: io.File) -> List<Member> {
+  end = source.size()
+  var members = List<Member>(), at: Size = 0
+  loop {
+    start = tar.read_entry_start(size => {
+      if size > end - at { fail tar.Malformed {} }
+      piece = source.read_exact(at, size) else fail source.error(:changed)
+      at += size
+      piece
+    })
+
+    var member = Member { entry: start else return members, at }
+    if member.entry.content is :file(size, _) {
+      if size.round_up(tar.block_size) > end - at { fail tar.Malformed {} }
+      var hash = sha256.Sha256.new()
+      source.read_with(at: at, max_bytes: size, chunk => hash.add(chunk))
+      member.entry.content = :file(size, hash.digest())
+      at += size.round_up(tar.block_size)
+    }
+
+    members.push(member)
+  }
+}

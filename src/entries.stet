@@ -1,5 +1,6 @@
 // An entry is one name in a tree, with everything that has to agree for two trees to share it.
 import codec
+import sha256
 
 pub type Mode = Int where 0 <= it <= 0o7777
 pub type Digest = [u8; 32]  // SHA-256
@@ -83,3 +84,10 @@ pub fn is_before(first: [u8], second: [u8]) -> Bool {
 
 expect is_before("", "a") and is_before("a", "a/b") and is_before("a/b", "a.txt")
 expect not is_before("a", "a") and not is_before("a.txt", "a/b")
+
+// Identifies a whole tree, whose entries are in order. It's the SHA-256 of their listing.
+pub fn fingerprint(tree: [Entry]) -> Text {
+  var hash = sha256.Sha256.new()
+  for entry in tree { hash.add("{entry.line()}\n") }
+  codec.hex(hash.digest())
+}

@@ -1,16 +1,19 @@
 // The command line of `layers`.
 import cli
+import error
 import io
 import ./names
 import ./plan_folder
+import ./rebuild
 import ./scan
 
 // Surveys software trees, and proposes shared layers from which each can be rebuilt exactly.
 data Options { command: Command }
 
 type Command =
-  | survey(trees: Trees)             // list each entry, with the trees that have it
+  | survey(trees: Trees)  // list each entry, with the trees that have it
   | plan(trees: Trees, PlanOptions)  // propose layers, and save them with each model's remainder
+  | rebuild(plan: cli.File, model: Text)  // print a model's whole tree as a tar archive
 
 data PlanOptions {
   out: cli.File,     // the folder to create
@@ -44,10 +47,19 @@ fn make_plan(trees: [cli.File], options: PlanOptions) {
   io.with_stdout(add => add(report))
 }
 
+fn print_tree(plan: cli.File, model: Str) {
+  if Terminal.is_terminal(:output) {
+    fail error.other("rebuild prints a tar archive, so send it to a file or to tar")
+  }
+
+  io.with_stdout(add => rebuild.write_tree(plan.path(), model, add))
+}
+
 fn run(command: Command) {
   match command {
     :survey(trees) => print_survey(trees)
     :plan(trees, options) => make_plan(trees, options)
+    :rebuild(plan, model) => print_tree(plan, model)
   }
 }
 

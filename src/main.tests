@@ -171,3 +171,80 @@ test "of two plans for one folder, only one is saved" with scenarios {
     check_concurrent("plan q80-eu q90-eu --out plan", "plan q80-us --out plan", busy: ["busy"])
   })
 }
+
+test "a rebuild prints nothing if the plan is damaged or lacks the model" with scenarios {
+  with_fleet(() => {
+    expect run_command("plan {fleet} -o plan").exit_code == 0
+    expect run_command("rebuild plan q80-eu").stdout.contains("DVB-T2")
+    expect run_command("rebuild plan q70") == refused("the plan has no model named q70")
+    expect run_command("rebuild plan q80-eu", has_terminal: true).exit_code == 1
+
+    layer = io.read("plan/layers/2-eu.tar")
+    wrong = refused("the plan's archives don't add up to the surveyed tree of q80-eu")
+    for other in [
+      layer.replace("DVB", "ISD"),
+      io.read("plan/layers/1-all.tar"),
+      layer[1024..].map(byte => byte),
+    ] {
+      write_file("plan/layers/2-eu.tar", other)
+      expect run_command("rebuild plan q80-eu") == wrong
+    }
+
+    for size in [0, 511, 515, 1024] {
+      write_file("plan/layers/2-eu.tar", layer[..size])
+      expect run_command("rebuild plan q80-eu") == refused("\"plan/layers/2-eu.tar\" is damaged")
+    }
+
+    expect run_command("rebuild plan q80-us").exit_code == 0
+    write_file("plan/plan.json", "[]")
+    expect run_command("rebuild plan q80-us") == refused("\"plan/plan.json\" is damaged")
+  })
+}
+
+fn refused(message: Str) -> CommandResult {
+  CommandResult { exit_code: 1, stderr: "layers: {message}\n" }
+}
+
+// What one tree has at one path. Each case differs from another in just one way.
+type Variant =
+  | absent
+  | file
+  | other_bytes
+  | other_mode
+  | link
+  | other_link
+  | folder
+  | private_folder
+
+fn put(path: Text, variant: Variant) {
+  at = system.any_path(path)
+  match variant {
+    :absent => {}
+    :file | :other_mode => write_file(path, "one")
+    :other_bytes => write_file(path, "two")
+    :link => file_details.make_symlink("/one", at)
+    :other_link => file_details.make_symlink("/two", at)
+    :folder | :private_folder => write_file("{path}/inside", "one")
+  }
+
+  if variant is :other_mode | :private_folder { file_details.chmod(at, 0o700) }
+}
+
+type LayerLimit = Int where 0 <= it <= 3
+
+// The archive to expect comes from a plan for that tree alone, where nothing is shared or merged.
+test "every model is rebuilt exactly" (rows: [[Variant; 3]; 3], limit: LayerLimit) with scenarios {
+  with_tool(() => {
+    for tree in 0..3 {
+      write_file("t{tree}/a-same", "same")
+      for index, name in ["a", "a.b", "c"] { put("t{tree}/{name}", rows[index][tree]) }
+    }
+
+    expect run_command("plan t0 t1 t2 -o plan -n {limit}").exit_code == 0
+    for tree in 0..3 {
+      expect run_command("plan t{tree} -o alone{tree}").exit_code == 0
+      whole = read_file("alone{tree}/remainders/t{tree}.tar") else panic("the plan has a remainder")
+      expect run_command("rebuild plan t{tree}") == CommandResult { stdout: whole }
+    }
+  })
+}

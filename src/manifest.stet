@@ -8,7 +8,9 @@ pub Manifest is Json { is_saved = true }
 
 pub data Amount { entries: Size, bytes: Size }
 pub data Layer { name: Text, models: List<Text>, contents: Amount }
-pub data Model { name: Text, layers: List<Text>, remainder: Amount }
+
+// `fingerprint` comes straight from the survey, so a rebuild can be checked against it.
+pub data Model { name: Text, layers: List<Text>, remainder: Amount, fingerprint: Text }
 
 // These are relative to the plan's folder. Each has a .tar, and a .txt that lists its entries.
 pub fn layer_stem(layer: Str) -> Text { "layers/{layer}" }

@@ -45,7 +45,7 @@ pub fn create(out: Path, trees: [Path], models: [Text], layer_limit: Size) -> Te
     layers = add_layers(edit folder, plan, trees, models)
     described = Manifest {
       layers,
-      models: add_remainders(edit folder, plan, trees, models, layers),
+      models: add_remainders(edit folder, plan, trees, models, layers, survey.fingerprints),
     }
 
     folder.add_file(manifest.file_name, add => add("{json.pretty(json.encode(described))}\n"))
@@ -78,6 +78,7 @@ fn add_remainders(
   trees: [Path],
   models: [Text],
   layers: [Layer],
+  fingerprints: [Text],
 ) -> List<Model> {
   var described = List<Model>()
   for tree, name in models {
@@ -88,7 +89,7 @@ fn add_remainders(
       plan.remainder_entries(tree),
     )
     used = layers.filter(layer => layer.models.has(name)).map(layer => layer.name)
-    described.push(Model { name, layers: used, remainder })
+    described.push(Model { name, layers: used, remainder, fingerprint: fingerprints[tree] })
   }
 
   described
