@@ -52,7 +52,7 @@ pub fn place(holders: BitSet, layers: [BitSet]) -> Placement {
 }
 
 // The layers that could hold an entry, since all of their trees have it.
-pub fn fitting_layers(holders: BitSet, layers: [BitSet]) -> List<Size> {
+fn fitting_layers(holders: BitSet, layers: [BitSet]) -> List<Size> {
   var fitting = List<Size>()
   for index, trees in layers {
     if holders.has_all(trees) { fitting.push(index) }

@@ -9,16 +9,13 @@ import ./survey { Survey }
 // These set how hard the search tries. They don't limit its input.
 const seed_groups = 32  // how many groups suggest layers in each round
 const climbs = 4        // how many of the suggestions are improved a tree at a time
-const max_passes = 4    // how many times each layer may be reconsidered
+const max_trials = 64   // how many times a layer may be taken out to look for a better one
 
 // All the entries that exactly these trees have. They're placed alike, so only their total matters.
 data Group { holders: BitSet, bytes: Size }
 
-// A group as it's stored under some choice of layers.
-data Stored { fitting: List<Size>, placed: Placement, copies: Int }
-
-// `stored` has an item for each group.
-type Choice { layers: List<BitSet>, stored: List<Stored>, saved: Int }
+// `placements` has an item for each group.
+type Choice { layers: List<BitSet>, placements: List<Placement>, saved: Int }
 
 data Candidate { trees: BitSet, gain: Int }
 
@@ -55,22 +52,15 @@ fn Choice.new(groups: [Group], take layers: List<BitSet>) -> Choice {
   claim result.layers.size <= (old layers).size
 
   layers.sort_by_int(trees => -trees.count())
-  stored = cores.map(groups, group => {
-    placed = placement.place(group.holders, layers)
-    Stored {
-      fitting: placement.fitting_layers(group.holders, layers),
-      copies: placed.copies(),
-      placed,
-    }
-  })
+  placements = cores.map(groups, group => placement.place(group.holders, layers))
 
   var is_used = List.filled(layers.size, false), saved = 0
   for index, group in groups {
-    for layer in stored[index].placed.layers { is_used[layer] = true }
-    saved += group.bytes * (group.holders.count() - stored[index].copies)
+    for layer in placements[index].layers { is_used[layer] = true }
+    saved += group.bytes * (group.holders.count() - placements[index].copies())
   }
 
-  unused = is_used.find(false) else return Choice { layers, stored, saved }
+  unused = is_used.find(false) else return Choice { layers, placements, saved }
   _ = layers.remove(unused)
   Choice.new(groups, layers)
 }
@@ -96,16 +86,18 @@ fn Search.grow(self, take start: Choice) -> Choice {
 fn Search.refine(self, take start: Choice) -> Choice {
   claim if (old start).layers.size <= @limit { result.layers.size <= @limit }
 
-  var best = start
-  for _ in 0..max_passes {
-    saved_before = best.saved
-    for doubted in copy best.layers {
-      others = best.layers.filter(trees => trees.key() != doubted.key())
-      trial = @grow(Choice.new(@groups, others))
-      if trial.saved > best.saved { best = trial }
-    }
+  var best = start, failures_in_a_row = 0
+  for turn in 0..max_trials {
+    if failures_in_a_row >= best.layers.size { break }
 
-    if best.saved == saved_before { break }
+    var others = copy best.layers
+    _ = others.remove(others.size - 1 - turn % others.size)
+    trial = @grow(Choice.new(@groups, others))
+    if trial.saved > best.saved {
+      (best, failures_in_a_row) = (trial, 0)
+    } else {
+      failures_in_a_row += 1
+    }
   }
 
   best
@@ -123,13 +115,13 @@ fn Search.best_addition(self, choice: Choice) -> Candidate? {
 // that no layer serves, and the trees that two such groups have in common.
 fn Search.suggestions(self, choice: Choice) -> List<BitSet> {
   var wasteful = List.filled_by(@groups.size, index => index)
-  wasteful.retain(index => choice.stored[index].copies > 1)
-  wasteful.sort_by_int(index => -@groups[index].bytes * (choice.stored[index].copies - 1))
+  wasteful.retain(index => choice.placements[index].copies() > 1)
+  wasteful.sort_by_int(index => -@groups[index].bytes * (choice.placements[index].copies() - 1))
   seeds = wasteful.first_items(seed_groups)
 
   var suggested = List<BitSet>()
   for position, seed in seeds {
-    suggested.push(choice.stored[seed].placed.rest)
+    suggested.push(choice.placements[seed].rest)
     for other in seeds[..position + 1] {
       var common = copy @groups[seed].holders
       common.retain_all(@groups[other].holders)
@@ -166,27 +158,18 @@ fn toggled(trees: BitSet, tree: Size) -> BitSet {
   changed
 }
 
-// The bytes that one more layer would save. A group may give up layers that it has to use this one.
+// Estimates the bytes that one more layer would save. To use it, a group has to give up the layers
+// that overlap it. This is the search's inner loop, so it doesn't look for others to take their
+// place.
 fn Search.gain(self, choice: Choice, trees: BitSet) -> Int {
-  if trees.count() < 2 { return 0 }
+  copies_saved = trees.count() - 1
+  copies_lost = choice.layers.map(layer => if layer.has_any(trees) { layer.count() - 1 } else { 0 })
 
-  var gain = 0, rest = BitSet.new()
+  var gain = 0
   for index, group in @groups {
     if not group.holders.has_all(trees) { continue }
-    stored = choice.stored[index]
-    rest.clear()
-    rest.add_all(group.holders)
-    rest.remove_all(trees)
-
-    var copies = 1
-    for layer in stored.fitting {
-      if rest.has_all(choice.layers[layer]) {
-        rest.remove_all(choice.layers[layer])
-        copies += 1
-      }
-    }
-
-    gain += group.bytes * max(stored.copies - copies - rest.count(), 0)
+    lost = choice.placements[index].layers.sum(layer => copies_lost[layer])
+    gain += group.bytes * max(copies_saved - lost, 0)
   }
 
   gain
