@@ -1,6 +1,7 @@
 // The command line of `layers`.
 import cli
 import error
+import file_trees
 import io
 import ./names
 import ./plan_folder
@@ -56,6 +57,13 @@ fn print_tree(plan: cli.File, model: Str) {
 }
 
 fn run(command: Command) {
+  // Saving a plan's new folder is the only change that's ever made to the disk.
+  claim never uses files except [
+    files.read,
+    file_trees.save_tree_with,
+    file_trees.TreeWriter.add_file,
+  ]
+
   match command {
     :survey(trees) => print_survey(trees)
     :plan(trees, options) => make_plan(trees, options)
