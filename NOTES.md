@@ -17,3 +17,21 @@
 4. I never get more layers than I asked for, and each one saves bytes.
 5. My trees are never changed, and nothing of mine is overwritten.
 6. A plan is there whole or not at all. If something can't be read, I'm told and get no plan.
+
+## Other rules
+- An entry costs its file's size or its link's length. Folders, pipes and devices cost nothing, so
+  they go into the layers that fit but never earn one. Tar's headers and padding aren't counted.
+- Contents are compared by size and SHA-256. Devices also have to agree in their numbers.
+- The mode is all 12 bits, and the top folder is an entry too. A file can be shared even if the
+  folder that it's in has different modes, so an archive may lack its files' folders.
+- An entry may be in several layers, as long as no model uses two of them.
+- A socket shows in a survey, but makes `plan` fail, since tar can't hold one.
+- A tree that's named by a link on the command line is opened. Mounts inside a tree are entered.
+- Trees should be left alone during a run. A file that changes while it's hashed, or whose surveyed
+  bytes are gone when it's packed, fails the run. Other changes may go unnoticed.
+- Sparse files are stored in full.
+- A plan can only be read by its owner, since it may hold files that were private in the trees.
+- A plan that's killed leaves `.partial-tree-of-NAME` beside it, which the next run for that name removes.
+- The same trees in the same order give the same plan, byte for byte.
+- In listings, spaces, backslashes, control characters and bytes that aren't UTF-8 are written `\xNN`.
+- `rebuild` won't print its archive to a terminal.
