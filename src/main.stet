@@ -38,7 +38,7 @@ fn model_names(trees: [cli.File]) -> List<Text> {
 
 fn print_survey(trees: [cli.File]) {
   models = model_names(trees)
-  survey = scan.survey_trees(trees.map(tree => tree.path()))
+  survey = scan.survey_trees(trees.map(tree => tree.path())).survey
   io.with_stdout(add => survey.each_line(models, add))
 }
 

@@ -38,14 +38,14 @@ pub fn create(out: Path, trees: [Path], models: [Text], layer_limit: Size) -> Te
   // The survey is slow, so it waits until `out` is known to be free.
   var summary = ""
   file_trees.save_tree_with(out, folder_options, folder => {
-    survey = scan.survey_trees(trees)
+    scan.Scanned { survey, fingerprints } = scan.survey_trees(trees)
     folder.add_file("survey.txt", add => survey.each_line(models, add))
 
     plan = Plan.new(survey, search.choose_layers(survey, layer_limit))
     layers = add_layers(edit folder, plan, trees, models)
     described = Manifest {
       layers,
-      models: add_remainders(edit folder, plan, trees, models, layers, survey.fingerprints),
+      models: add_remainders(edit folder, plan, trees, models, layers, fingerprints),
     }
 
     folder.add_file(manifest.file_name, add => add("{json.pretty(json.encode(described))}\n"))

@@ -8,14 +8,24 @@ import unix
 import ./entries { Content, Device, Entry }
 import ./survey { Survey }
 
+// `fingerprints` has one for each tree.
+pub data Scanned { survey: Survey, fingerprints: List<Text> }
+
 // Reads several trees at a time, and numbers them in the order given.
-pub fn survey_trees(paths: [Path]) -> Survey {
+pub fn survey_trees(paths: [Path]) -> Scanned {
   cores.fold(
     paths,
     :in_order,
-    Survey.new(),
-    path => read_tree(path),
-    (edit survey, take found) => survey.add_tree(found),
+    Scanned { survey: Survey.new(), fingerprints: [] },
+    path => {
+      found = read_tree(path)
+      (entries.fingerprint(found), found)
+    },
+    (edit scanned, take tree) => {
+      (fingerprint, found) = tree
+      scanned.fingerprints.push(fingerprint)
+      scanned.survey.add_tree(found)
+    },
   )
 }
 

@@ -6,7 +6,6 @@ import ./entries { Entry }
 pub type Survey {
   pub readonly tree_count: Size = 0,
   pub readonly holders: Map<Entry, BitSet> = Map(),
-  pub readonly fingerprints: List<Text> = [],  // one for each tree
 }
 
 pub fn Survey.new() -> Survey { Survey {} }
@@ -24,7 +23,6 @@ pub fn Survey.add_tree(edit self, found: [Entry]) {
   }
 
   for entry in found { @holders.get_or_insert(entry, BitSet.new()).add(@tree_count) }
-  @fingerprints.push(entries.fingerprint(found))
   @tree_count += 1
 }
 
