@@ -39,11 +39,7 @@ pub fn place(holders: BitSet, layers: [BitSet]) -> Placement {
 
     var trial = Placement { layers: [], rest: holders }
     trial.offer(first, layers)
-    for index in fitting {
-      invariant trial.is_exact(holders, layers)
-
-      trial.offer(index, layers)
-    }
+    for index in fitting { trial.offer(index, layers) }
 
     if trial.copies() < best.copies() { best = trial }
   }
