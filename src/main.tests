@@ -104,6 +104,22 @@ test "a plan has each layer's contents and each model's remainder" with scenario
   })
 }
 
+test "an archive's listing has each entry in full" with scenarios {
+  with_tool(() => {
+    for tree in ["a", "b"] {
+      write_file("{tree}/su", "hello")
+      file_details.chmod(system.any_path("{tree}/su"), 0o4750)
+    }
+
+    file_details.make_symlink("/su", "b/sudo")
+    expect run_command("plan a b --out plan").exit_code == 0
+    expect read_file("plan/layers/1-all.txt")
+      == lines(["folder\t0755\t0\t-\t/", "file\t4750\t5\t{hello_digest}\t/su"])
+    expect read_file("plan/remainders/a.txt") == ""
+    expect read_file("plan/remainders/b.txt") == lines(["link\t0777\t3\t/su\t/sudo"])
+  })
+}
+
 test "what doesn't fit in the layers allowed stays in the remainders" with scenarios {
   with_fleet(() => {
     expect run_command("plan {fleet} --out plan --layers 1").exit_code == 0

@@ -1,5 +1,6 @@
 #!/bin/sh
 # Plans awkward trees on a real disk, and has GNU tar and find judge whether they come back exactly.
+# check_plan.py judges the listings and plan.json.
 # $PROGRAM is the built program, and this runs in an empty folder.
 set -eu
 export LC_ALL=C
@@ -31,7 +32,10 @@ make_tree() (
   ln -s "/zoneinfo/${1#*-}" etc/localtime
   mkfifo dev/events
   # Only root can make devices.
-  if mknod dev/console c 5 1 2> /dev/null; then mknod dev/flash b 259 "7000${#1}"; fi
+  if mknod dev/console c 5 1 2> /dev/null; then
+    mknod dev/flash b 259 "7000${#1}"
+    mknod dev/panel c 29 "$(echo "$1" | tr -cd 0-9)"
+  fi
   chmod 4755 bin/su
   chmod 1777 tmp
   chmod 2775 group
@@ -61,6 +65,7 @@ for model in $models; do describe "trees/$model" > "$model.before"; done
 for limit in 0 1 3 8; do
   "$PROGRAM" plan trees/* --layers "$limit" --out "plan$limit" > report
   [ "$(find "plan$limit" -path '*/layers/*.tar' | wc -l)" -le "$limit" ]
+  python3 "$(dirname "$0")/check_plan.py" "plan$limit" trees/*
   for model in $models; do
     mkdir "$model.$limit"
     "$PROGRAM" rebuild "plan$limit" "$model" > whole.tar
