@@ -8,6 +8,22 @@ import ./plan_folder
 import ./rebuild
 import ./scan
 
+// Saving a plan's new folder is the only change that's ever made to the disk.
+claim never uses files except [
+  files.read,
+  file_trees.save_tree_with,
+  file_trees.TreeWriter.add_file,
+]
+
+// That folder never takes the place of another, even an empty one.
+claim before file_trees.save_tree_with(_, options, _) {
+  not options.replace_target and not options.allow_empty_target
+}
+
+// Nobody but the plan's owner is given any permission on it.
+claim before file_trees.save_tree_with(_, options, _) { options.mode == 0o600 }
+claim before file_trees.TreeWriter.add_file(_, _, mode, _) { mode is none }
+
 // Surveys software trees, and proposes shared layers from which each can be rebuilt exactly.
 data Options { command: Command }
 
@@ -57,12 +73,8 @@ fn print_tree(plan: cli.File, model: Str) {
 }
 
 fn run(command: Command) {
-  // Saving a plan's new folder is the only change that's ever made to the disk.
-  claim never uses files except [
-    files.read,
-    file_trees.save_tree_with,
-    file_trees.TreeWriter.add_file,
-  ]
+  // `survey` and `rebuild` save nothing.
+  claim if command is not :plan(..) { file_trees.save_tree_with never called }
 
   match command {
     :survey(trees) => print_survey(trees)

@@ -153,6 +153,8 @@ test "the report says what each layer saves, and what more layers could" with sc
 test "a plan never goes inside a tree, or over anything" with scenarios {
   with_fleet(() => {
     write_file("mine/notes", "keep")
+    write_file("memo", "keep")
+    io.make_folders("empty")
     file_details.make_symlink("q90-eu/bin", "shortcut")
     before = main_host().edit_disk(disk => disk.files)
     inside = CommandResult {
@@ -162,9 +164,27 @@ test "a plan never goes inside a tree, or over anything" with scenarios {
 
     expect run_command("plan {fleet} --out q90-eu/plan") == inside
     expect run_command("plan {fleet} --out shortcut/plan") == inside
-    expect run_command("plan {fleet} --out mine")
-      == CommandResult { exit_code: 1, stderr: "layers: \"mine\": it already exists\n" }
+    for taken in ["mine", "memo", "empty"] {
+      expect run_command("plan {fleet} --out {taken}") == refused("\"{taken}\": it already exists")
+    }
+
     expect main_host().edit_disk(disk => disk.files) == before
+  })
+}
+
+test "only its owner can read any part of a plan" with scenarios {
+  with_fleet(() => {
+    main_host().edit_disk(disk => disk.default_umask = 0)
+    expect run_command("plan {fleet} --out plan").exit_code == 0
+
+    var modes = Set<Int>()
+    file_trees.walk("plan", visit => {
+      modes.add(file_trees.metadata_of(visit)?.mode else panic("the plan is left alone"))
+      :enter
+    })
+
+    expect modes == Set.of([0o600, 0o700])
+    expect file_details.metadata("plan", follow: false)?.mode == 0o700
   })
 }
 

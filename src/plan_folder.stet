@@ -31,6 +31,11 @@ const folder_options = system.TreeOptions {
 pub fn create(out: Path, trees: [Path], models: [Text], layer_limit: Size) -> Text {
   require trees.size == models.size
 
+  // Nothing is saved until `out` is known to be outside every tree.
+  claim before file_trees.save_tree_with(saved_as, _, _) {
+    every tree in trees { io.is_within(saved_as, tree) returned false }
+  }
+
   for index, tree in trees {
     if io.is_within(out, tree) { fail InsideTree { model: models[index] } }
   }

@@ -81,9 +81,12 @@ cat plan8/remainders/q80-eu.tar plan8/layers/*-eu.tar plan8/layers/*-q80.tar pla
 describe by-hand | diff q80-eu.before -
 
 # Planning is repeatable, and changes no tree.
-"$PROGRAM" plan trees/* --out again > report
+(umask 0 && "$PROGRAM" plan trees/* --out again > report)
 diff -r plan8 again
 for model in $models; do describe "trees/$model" | diff "$model.before" -; done
+
+# The plan is private, even with that umask.
+[ -z "$(find again -perm /077)" ]
 
 # A socket can be surveyed, but no archive can hold one.
 python3 -c 'import socket; socket.socket(socket.AF_UNIX).bind("trees/q80-eu/tmp/bus")'
