@@ -1,6 +1,7 @@
 // These tests run the real main on a simulated machine.
 import file_details
 import io
+import sim
 import system
 import server/scenarios {
   CommandResult, check_all_or_nothing, check_concurrent, main_host, read_file, run_command,
@@ -282,5 +283,131 @@ test "every model is rebuilt exactly" (rows: [[Variant; 3]; 3], limit: LayerLimi
       whole = read_file("alone{tree}/remainders/t{tree}.tar") else panic("the plan has a remainder")
       expect run_command("rebuild plan t{tree}") == CommandResult { stdout: whole }
     }
+  })
+}
+
+// Runs the command once for each of its file operations, and makes `change` just before that one.
+// Each run has a new folder, which both functions are given and which takes the place of DIR.
+fn race(
+  command: Str,
+  set_up: fn(Str) fails io.Error,
+  change: concurrent fn(Str) fails io.Error,
+) -> List<(Text, CommandResult)> {
+  var runs = List<(Text, CommandResult)>()
+  loop {
+    dir = "run{runs.size}"
+    set_up(dir)
+    (outcome, changed) = sim.pause_at_file_operation(
+      runs.size + 1,
+      1m,
+      () => run_command(command.replace("DIR", dir)),
+      _ => change(dir) catch e { panic("the change failed: {e}") },
+    )
+
+    if changed is none { return runs }
+    runs.push((dir, outcome))
+  }
+}
+
+// What another program may do to a tree during a run.
+type Change =
+  | rewrite_file
+  | replace_file
+  | remove_file
+  | file_to_link
+  | folder_to_link
+  | link_to_folder
+
+fn below(dir: Str, path: Str) -> Path { system.any_path("{dir}/{path}") }
+
+fn set_up_tree(dir: Str) {
+  write_file("{dir}/tv/etc/key", "hello")
+  write_file("{dir}/outside/key", "secret")
+  file_details.chmod(below(dir, "outside/key"), 0o600)
+  file_details.make_symlink("../outside", below(dir, "tv/var"))
+}
+
+fn Change.make(self, dir: Str) {
+  key = below(dir, "tv/etc/key")
+  match self {
+    :rewrite_file => io.open_to_write(key).write_at(0, "HELLO again")
+    :replace_file => io.rename(below(dir, "outside/key"), key)
+    :remove_file => io.remove(key)
+    :file_to_link => {
+      io.remove(key)
+      file_details.make_symlink("../../outside/key", key)
+    }
+    :folder_to_link => {
+      io.rename(below(dir, "tv/etc"), below(dir, "moved"))
+      file_details.make_symlink("../outside", below(dir, "tv/etc"))
+    }
+    :link_to_folder => {
+      io.remove(below(dir, "tv/var"))
+      io.rename(below(dir, "outside"), below(dir, "tv/var"))
+    }
+  }
+}
+
+// Sets up before/tv, and after/tv which has had the change.
+fn set_up_both(change: Change) {
+  for dir in ["before", "after"] { set_up_tree(dir) }
+  change.make("after")
+}
+
+fn is_refusal_about(outcome: CommandResult, tree: Str) -> Bool {
+  outcome.exit_code == 1
+    and outcome.stdout == ""
+    and outcome.stderr.starts_with("layers: \"{tree}/")
+}
+
+test "a survey that meets a change fails, or shows the tree before or after it" with scenarios {
+  with_tool(() => {
+    change = each(Change.all)
+    set_up_both(change)
+    surveys = ["before", "after"].map(dir => run_command("survey {dir}/tv"))
+    expect surveys.all(survey => survey.exit_code == 0) and surveys[0] != surveys[1]
+
+    runs = race("survey DIR/tv", set_up_tree, dir => change.make(dir))
+    expect runs.any(((_, outcome)) => outcome.exit_code == 1)
+    for (dir, outcome) in runs {
+      expect surveys.has(outcome) or is_refusal_about(outcome, "{dir}/tv")
+    }
+  })
+}
+
+test "a plan that meets a change is absent, or has the tree before or after it" with scenarios {
+  with_tool(() => {
+    change = each(Change.all)
+    set_up_both(change)
+    archives = ["before", "after"].map(dir => {
+      expect run_command("plan {dir}/tv -o {dir}/plan").exit_code == 0
+      CommandResult { stdout: read_file("{dir}/plan/remainders/tv.tar") else "" }
+    })
+
+    for (dir, outcome) in race("plan DIR/tv -o DIR/plan", set_up_tree, dir => change.make(dir)) {
+      if outcome.exit_code == 0 {
+        expect archives.has(run_command("rebuild {dir}/plan tv"))
+      } else {
+        expect is_refusal_about(outcome, "{dir}/tv") and not io.exists(below(dir, "plan"))
+      }
+    }
+  })
+}
+
+test "a rebuild never succeeds with bytes that changed after they were checked" with scenarios {
+  with_tool(() => {
+    write_file("tv/logo", "hello")
+    expect run_command("plan tv -o plan").exit_code == 0
+    whole = run_command("rebuild plan tv")
+    at = whole.stdout.find_bytes("hello") else panic("the archive has the file")
+    needed = ["plan.json", "remainders/tv.tar"]
+    runs = race(
+      "rebuild DIR tv",
+      dir => for name in needed { write_file("{dir}/{name}", io.read(below("plan", name))) },
+      dir => io.open_to_write(below(dir, "remainders/tv.tar")).write_at(at, "j"),
+    )
+
+    expect runs.any(((_, outcome)) => outcome.stderr.contains("it has changed"))
+    for (_, outcome) in runs { expect outcome == whole or outcome.exit_code == 1 }
   })
 }
