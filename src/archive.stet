@@ -15,6 +15,9 @@ pub Socket is Shown {
 
 // Packs these entries of the tree `top`.
 pub fn pack<E>(top: io.Folder, packed: [Entry], add: fn([u8]) fails E) {
+  // A file is only opened through the folder, which follows no link at any level.
+  claim never uses files except [io.Folder.open, io.File.read_with, add]
+
   for entry in packed {
     path = system.decode_file_name(entry.path)
     add(tar.entry_start(entry) else fail Socket { name: top.name_of(path) })

@@ -31,6 +31,19 @@ pub fn survey_trees(paths: [Path]) -> Scanned {
 
 // Returns every entry of the tree, starting with its top. Fails if any of it can't be read.
 pub fn read_tree(path: Path) -> List<Entry> {
+  // Only the top is opened by its path. None of the other calls follows a link.
+  claim before io.Folder.open_to_read(opened) { identical(opened, path) }
+  claim never uses files except [
+    io.Folder.open_to_read,
+    file_trees.walk_in,
+    file_trees.metadata_of,
+    file_trees.link_target_of,
+    file_trees.open_entry,
+    file_details.metadata_of,
+    io.File.fail_if_changed,
+    io.File.read_with,
+  ]
+
   top = io.Folder.open_to_read(path)
   var found: List<Entry> = [
     Entry { path: [], mode: file_details.metadata_of(top).mode, content: :folder },
