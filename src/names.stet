@@ -7,9 +7,19 @@ pub SameName is Shown {
   fn text(self) -> LogLine { "two trees would both be named {@name}" }
 }
 
+pub spec fn are_distinct(names: [Text]) -> Bool {
+  every first in 0..names.size {
+    every second in 0..names.size {
+      if names[first] == names[second] { first == second }
+    }
+  }
+}
+
 // Names each model after its tree's folder. If that doesn't tell them apart, every name takes as
 // many of the folders above as are needed, so that eu/q80 and us/q80 become eu-q80 and us-q80.
 pub fn model_names(paths: [Text]) -> List<Text> {
+  claim if succeeds { result.size == paths.size and are_distinct(result) }
+
   folders = paths.map(path => folder_names(path))
   var depth = 1
   loop {
@@ -31,6 +41,8 @@ fn folder_names(path: Str) -> List<Text> {
 }
 
 fn first_repeat(names: [Text]) -> Text? {
+  claim (result is none) == are_distinct(names)
+
   var seen = Set<Text>()
   for name in names {
     if not seen.add(name) { return name }
@@ -43,9 +55,26 @@ expect model_names(["trees/q80/", "../q90", "/"]) == ["q80", "q90", "root"]
 expect model_names(["eu/q80/fs", "us/q80/fs", "x"]) == ["eu-q80-fs", "us-q80-fs", "x"]
 expect model_names(["q80", "./q80/"]) fails SameName { name: "q80" }
 
+// Names each layer, given as the set of trees that use it.
+pub fn layer_names(layers: [BitSet], models: [Text]) -> List<Text> {
+  claim result.size == layers.size and are_distinct(result)
+
+  var names = List<Text>()
+  for index, trees in layers {
+    invariant names.size == index
+    invariant every at, name in names { parsed_int(name.cut('-').0) == at + 1 }
+
+    names.push(layer_name(index + 1, trees, models))
+  }
+
+  names
+}
+
 // Numbers a layer, and adds a word if one describes it: "all", or a word that's in the names of
 // exactly its models, as "eu" may be. The name is safe to use in a shell.
-pub fn layer_name(number: Int, trees: BitSet, models: [Text]) -> Text {
+fn layer_name(number: Size, trees: BitSet, models: [Text]) -> Text {
+  claim parsed_int(result.cut('-').0) == number
+
   if trees.count() == models.size { return "{number}-all" }
 
   for word in words(models[trees.first_from(0) else panic("a layer has trees")]) {
@@ -78,4 +107,9 @@ test "a layer is named after what sets its models apart" {
   expect layer_name(2, BitSet.of([0, 1]), models) == "2-eu"
   expect layer_name(3, BitSet.of([0, 2]), models) == "3-q80"
   expect layer_name(4, BitSet.of([0, 1, 2]), models) == "4"
+}
+
+test "layers that one word describes still get different names" {
+  expect layer_names([BitSet.of([0, 1]), BitSet.of([0, 1, 2])], ["a-all", "b-all", "c"])
+    == ["1-all", "2-all"]
 }

@@ -64,9 +64,8 @@ pub fn create(out: Path, trees: [Path], models: [Text], layer_limit: Size) -> Te
 
 fn add_layers(edit folder: TreeWriter, plan: Plan, trees: [Path], models: [Text]) -> List<Layer> {
   var layers = List<Layer>()
-  for index, users in plan.layers {
-    name = names.layer_name(index + 1, users, models)
-    members = users.list()
+  for index, name in names.layer_names(plan.layers, models) {
+    members = plan.layers[index].list()
 
     // Each of a layer's trees has all of its entries, so the first will do.
     contents =
