@@ -18,7 +18,7 @@ pub spec fn Plan.remainder_has(self, tree: Int, entry: Entry) -> Bool {
   @placements.get(entry) is some(placed) and placed.rest.has(tree)
 }
 
-spec fn Plan.layer_gives(self, layer: Int, tree: Int, entry: Entry) -> Bool {
+pub spec fn Plan.layer_gives(self, layer: Int, tree: Int, entry: Entry) -> Bool {
   0 <= layer < @layers.size and @layers[layer].has(tree) and @layer_has(layer, entry)
 }
 

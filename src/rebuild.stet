@@ -23,9 +23,7 @@ pub Refusal is Shown {
 pub fn write_tree<E>(plan: Path, model_name: Str, add: fn([u8]) fails E) {
   folder = io.Folder.open_to_read(plan)
   model = find_model(folder, model_name)
-  stems =
-    model.layers.map(layer => manifest.layer_stem(layer)) + [manifest.remainder_stem(model.name)]
-  parts = stems.map(stem => folder.open("{stem}.tar"))
+  parts = model.parts().map(part => folder.open("{part.stem()}.tar"))
 
   var members = List<(Size, archive.Member)>()
   for index, part in parts {
