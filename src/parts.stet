@@ -32,6 +32,13 @@ pub fn add_all(
     every model in result.models { are_distinct(model.layers) }
   }
 
+  // Every layer's archive has an entry that costs bytes.
+  claim if succeeds {
+    every layer in result.layers {
+      any entry: Entry { entry.bytes() > 0 and is_packed(:layer(layer.name), entry) }
+    }
+  }
+
   // plan.json lists each layer's models and each model's layers, and the two agree.
   claim if succeeds {
     every layer in result.layers {

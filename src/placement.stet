@@ -24,6 +24,11 @@ pub spec fn Placement.is_exact(self, holders: BitSet, layers: [BitSet]) -> Bool 
     })
 }
 
+// Whether an entry that these trees have is stored in this one of the layers.
+pub spec fn goes_in(holders: BitSet, layers: [BitSet], layer: Int) -> Bool {
+  place(holders, layers) returns _ and any index in place(holders, layers).layers { index == layer }
+}
+
 // Looks for the placement with the fewest copies. That's set packing, so this doesn't try every
 // choice: it starts from each layer that fits, and adds the others in order. List large layers
 // first.

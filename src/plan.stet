@@ -48,6 +48,13 @@ pub fn Plan.new(survey: Survey, layers: [BitSet]) -> Plan {
     }
   }
 
+  // The layers hold the entries that the search counted on.
+  claim every entry, holders in survey.holders {
+    every layer: Int {
+      if placement.goes_in(holders, layers, layer) { result.layer_has(layer, entry) }
+    }
+  }
+
   var placements = Map<Entry, Placement>()
   for entry, holders in survey.holders { placements[entry] = placement.place(holders, layers) }
   Plan { layers: copy layers, placements }

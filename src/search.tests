@@ -77,6 +77,12 @@ test "trees that share no bytes get no layer" {
   expect chosen([File { trees: 0b11, bytes: 0 }, File { trees: 0b1, bytes: 9 }], 3) == []
 }
 
+test "a layer that nothing would go in is left out" {
+  groups = shared_groups(survey_of([File { trees: 0b111, bytes: 9 }]))
+  choice = Choice.new(groups, [BitSet.of([0, 1]), BitSet.of([0, 1, 2]), BitSet.of([3, 4])])
+  expect choice.layers.map(trees => trees.list()) == [[0, 1, 2]] and choice.saved == 18
+}
+
 test "every layer has two trees or more, and bytes to hold" (files: List<File>, limit: Limit) {
   survey = survey_of(files)
   layers = choose_layers(survey, limit)
