@@ -7,6 +7,12 @@ pub type Survey {
   pub readonly tree_count: Size = 0,
   pub readonly holders: Map<Entry, BitSet> = Map(),
 }
+  // A tree that's added later starts with no entries.
+  claim every _, trees in @holders {
+    every tree: Int {
+      if trees.has(tree) { tree < @tree_count }
+    }
+  }
 
 pub fn Survey.new() -> Survey { Survey {} }
 
@@ -17,6 +23,7 @@ pub fn Survey.has(self, tree: Int, entry: Entry) -> Bool {
 pub fn Survey.add_tree(edit self, found: [Entry]) {
   // The new tree is noted for exactly its own entries, and nothing changes for the others.
   claim @tree_count == old @tree_count + 1
+  claim every entry: Entry { @has(old @tree_count, entry) == found.has(entry) }
   claim every tree: Int, entry: Entry {
     @has(tree, entry)
       == ((old self).has(tree, entry) or (tree == old @tree_count and found.has(entry)))
