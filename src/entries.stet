@@ -1,4 +1,6 @@
 // An entry is one name in a tree, with everything that has to agree for two trees to share it.
+part proofs/entries
+
 import codec
 import sha256
 
@@ -29,6 +31,8 @@ pub fn Entry.bytes(self) -> Size {
 
 // The entry's type, mode, bytes, contents and path, with tabs between them.
 pub fn Entry.line(self) -> Text {
+  claim @is_spelled_by(result.bytes.parts('\t'))
+
   (kind, detail): (Str, Text) = match @content {
     :folder => ("folder", "-")
     :file(_, digest) => ("file", codec.hex(digest))
@@ -39,24 +43,92 @@ pub fn Entry.line(self) -> Text {
     :block_device(device) => ("block", "{device.major},{device.minor}")
   }
 
-  "{kind}\t{@mode.to_radix(8, 4)}\t{@bytes()}\t{detail}\t/{escaped(@path)}"
+  (mode, path) = (@mode.to_radix(8, 4), escaped(@path))
+  prove value_of_digits(mode, 8) == @mode
+  prove not mode.bytes.has('\t')
+  prove not detail.bytes.has('\t')
+  prove not kind.bytes.has('\t')
+  prove not path.bytes.has('\t')
+  prove not signed_decimal(@bytes()).has('\t')
+  prove spells_content(kind, detail, @content)
+  line = "{kind}\t{mode}\t{@bytes()}\t{detail}\t/{path}"
+  proof five_fields(kind, mode, signed_decimal(@bytes()), detail, ['/'] + path.bytes)
+  line
+}
+
+// Whether reading these fields of a line gives back the whole entry.
+spec fn Entry.is_spelled_by(self, fields: [[u8]]) -> Bool {
+  [kind, mode, bytes, detail, path] = fields else return false
+  spells_content(kind, detail, @content)
+    and value_of_digits(mode, 8) == @mode
+    and parsed_int(bytes) == @bytes()
+    and path.size > 0
+    and unescaped(path[1..]) == @path
+}
+
+spec fn spells_content(kind: [u8], detail: [u8], content: Content) -> Bool {
+  match content {
+    :folder => kind == "folder"
+    :file(_, digest) =>
+      kind == "file" and codec.hex_decoded(detail) is some(decoded) and decoded == digest[..]
+    :link(target) => kind == "link" and unescaped(detail) == target
+    :pipe => kind == "pipe"
+    :socket => kind == "socket"
+    :char_device(device) => kind == "char" and spells_device(detail, device)
+    :block_device(device) => kind == "block" and spells_device(detail, device)
+  }
+}
+
+spec fn spells_device(detail: [u8], device: Device) -> Bool {
+  (major, minor) = detail.cut(',')
+  parsed_int(major) == device.major and parsed_int(minor else []) == device.minor
+}
+
+// So the listings, and the fingerprint that's made from them, leave out nothing about an entry.
+pub proof fn only_equal_entries_share_a_line(first: Entry, second: Entry) {
+  claim (first.line() == second.line()) == (first == second)
 }
 
 // Writes a name as one word that's safe to print. Spaces, backslashes, control characters and bytes
 // that aren't UTF-8 become \xNN, so different names never look the same to a program.
 pub fn escaped(name: [u8]) -> Text {
+  claim unescaped(result) == name
+  claim every byte in result.bytes { byte > ' ' }
+
   var word = "", at = 0
   while at < name.size {
+    invariant 0 <= at <= name.size
+    invariant unescaped(word) == name[..at] and ends_whole(word)
+    invariant every byte in word.bytes { byte > ' ' }
+
+    spec before = word.bytes
     if name.decode_char(at) is some((char, size)) and is_plain(char) {
       word.push_char(char)
+      prove word.bytes == before + name[at..at + size]
+      prove every byte in name[at..at + size] { byte > ' ' and byte != '\\' }
+      proof plain_bytes_read_back(before, name[at..at + size])
       at += size
     } else {
       word.add("\\x{Int(name[at]).hex(2)}")
+      prove word.size == before.size + 4
+      prove digit_of(word.bytes[word.size - 2]) * 16 + digit_of(word.bytes[word.size - 1])
+        == name[at]
+      prove word.bytes[..word.size - 4] == before
       at += 1
     }
   }
 
   word
+}
+
+// Reads back what `escaped` wrote.
+spec fn unescaped(word: [u8]) -> [u8] {
+  last = word.last() else return []
+  if word.size < 4 or word[word.size - 4] != '\\' {
+    return unescaped(word[..word.size - 1]) + [last]
+  }
+
+  unescaped(word[..word.size - 4]) + [u8.wrap(digit_of(word[word.size - 2]) * 16 + digit_of(last))]
 }
 
 fn is_plain(char: Char) -> Bool {
