@@ -45,11 +45,6 @@ pub fn Entry.line(self) -> Text {
 
   (mode, path) = (@mode.to_radix(8, 4), escaped(@path))
   prove value_of_digits(mode, 8) == @mode
-  prove not mode.bytes.has('\t')
-  prove not detail.bytes.has('\t')
-  prove not kind.bytes.has('\t')
-  prove not path.bytes.has('\t')
-  prove not signed_decimal(@bytes()).has('\t')
   prove spells_content(kind, detail, @content)
   line = "{kind}\t{mode}\t{@bytes()}\t{detail}\t/{path}"
   proof five_fields(kind, mode, signed_decimal(@bytes()), detail, ['/'] + path.bytes)

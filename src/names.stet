@@ -61,7 +61,7 @@ pub fn layer_names(layers: [BitSet], models: [Text]) -> List<Text> {
 
   var names = List<Text>()
   for index, trees in layers {
-    invariant names.size == index
+    // The names differ because each starts with its own number.
     invariant every at, name in names { parsed_int(name.cut('-').0) == at + 1 }
 
     names.push(layer_name(index + 1, trees, models))

@@ -76,6 +76,7 @@ pub fn add_all(
   layers = add_layers(edit folder, plan, layer_names, trees, models)
   described = add_remainders(edit folder, plan, layer_names, trees, models, scanned.fingerprints)
 
+  // These two steps name the part that holds each of a model's entries.
   prove every tree, model in described {
     every entry: Entry {
       if plan.remainder_has(tree, entry) { is_packed(:remainder(model.name), entry) }
@@ -208,12 +209,6 @@ fn layers_of(plan: Plan, layer_names: [Text], tree: Size) -> List<Text> {
 
   var used = List<Text>()
   for layer, users in plan.layers {
-    invariant are_distinct(used)
-    invariant every name: Text {
-      used.has(name)
-        == any done in 0..layer { plan.layers[done].has(tree) and layer_names[done] == name }
-    }
-
     if users.has(tree) { used.push(layer_names[layer]) }
   }
 

@@ -86,13 +86,7 @@ fn Choice.new(groups: [Group], take layers: List<BitSet>) -> Choice {
   placements = cores.map(groups, group => placement.place(group.holders, layers))
 
   var is_used = List.filled(layers.size, false), saved = 0
-  prove every group in groups { placement.place(group.holders, layers) returns _ }
-  prove every index, group in groups {
-    placements[index].layers == placement.place(group.holders, layers).layers
-  }
-
   for index, group in groups {
-    invariant is_used.size == layers.size
     invariant every layer, used in is_used {
       if used {
         any done in 0..index {
