@@ -5,7 +5,7 @@ import sim
 import system
 import server/scenarios {
   CommandResult, check_all_or_nothing, check_concurrent, main_host, read_file, run_command,
-  write_file,
+  start_command, write_file,
 }
 
 const hello_digest = "2cf24dba5fb0a30e26e83b2ac5b9e29e1b161e5c1fa7425e73043362938b9824"
@@ -32,6 +32,16 @@ test "a survey has each entry's type, mode and contents, and follows no link" wi
         "link\t0777\t13\t/here/outside\t/out\ttv",
       ]),
     }
+  })
+}
+
+test "a survey lists what's in a folder directly after that folder" with scenarios {
+  with_tool(() => {
+    write_file("a/lib.old", "hello")
+    write_file("b/lib/c", "hello")
+    paths =
+      run_command("survey a b").stdout.lines().map(line => Text(line.split('\t').get(4) else ""))
+    expect paths == ["/", "/lib", "/lib/c", "/lib.old"]
   })
 }
 
@@ -151,6 +161,28 @@ test "the report says what each layer saves, and what more layers could" with sc
   })
 }
 
+test "a link's text counts in the report's bytes" with scenarios {
+  with_tool(() => {
+    for tree in ["a", "b", "c"] {
+      io.make_folders(system.any_path(tree))
+      file_details.make_symlink("/bin/busybox", below(tree, "sh"))
+    }
+
+    expect run_command("plan a b c -o plan").stdout
+      .contains("Saved     24 B  of the 24 B that unlimited layers would save")
+  })
+}
+
+test "a model's name may have any character that a folder's can" with scenarios {
+  with_tool(() => {
+    name = each("q 80", "q\t80", "q\\80", "q\"80", "télé", ".q80")
+    write_file("{name}/logo", "hello")
+    expect run_command("plan '{name}' -o plan").exit_code == 0
+    expect run_command("rebuild plan '{name}'")
+      == CommandResult { stdout: read_file("plan/remainders/{name}.tar") else "" }
+  })
+}
+
 test "a plan never goes inside a tree, or over anything" with scenarios {
   with_fleet(() => {
     write_file("mine/notes", "keep")
@@ -215,6 +247,8 @@ test "a rebuild prints nothing if the plan is damaged or lacks the model" with s
     expect run_command("rebuild plan q80-eu").stdout.contains("DVB-T2")
     expect run_command("rebuild plan q70") == refused("the plan has no model named q70")
     expect run_command("rebuild plan q80-eu", has_terminal: true).exit_code == 1
+    piped = start_command("rebuild plan q80-eu", has_piped_output: true, has_terminal: true)
+    expect piped.wait_for_exit(1m) == 0
 
     layer = io.read("plan/layers/2-eu.tar")
     wrong = refused("the plan's archives don't add up to the surveyed tree of q80-eu")

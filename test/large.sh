@@ -1,5 +1,6 @@
 #!/bin/sh
-# Tries many trees and a very deep one. $PROGRAM is the built program, and this runs in an empty folder.
+# Tries many trees, a large file and a very deep tree.
+# $PROGRAM is the built program, and this runs in an empty folder.
 set -eu
 
 # 300 models, in 3 regions and 4 chassis, are planned with fewer descriptors than there are trees.
@@ -20,6 +21,16 @@ grep -q '^Saved  *892.0 kB  of the 892.0 kB ' report
 mkdir rebuilt
 "$PROGRAM" rebuild plan q299-c3-jp | tar -xp -C rebuilt
 diff -r trees/q299-c3-jp rebuilt
+
+# These files only differ in their last byte, long after the first read.
+for tree in a b; do
+  mkdir "$tree"
+  truncate -s 70M "$tree/image"
+  printf %s "$tree" >> "$tree/image"
+done
+"$PROGRAM" plan a b --out image-plan > report
+for tree in a b; do "$PROGRAM" rebuild image-plan "$tree" | tar -xO ./image | cmp - "$tree/image"; done
+rm -r a b image-plan
 
 # This path is longer than the system takes in one call.
 python3 - <<'PYTHON'

@@ -34,7 +34,7 @@ make_tree() (
   # Only root can make devices.
   if mknod dev/console c 5 1 2> /dev/null; then
     mknod dev/flash b 259 "7000${#1}"
-    mknod dev/panel c 29 "$(echo "$1" | tr -cd 0-9)"
+    mknod dev/panel c 511 "700$(echo "$1" | tr -cd 0-9)"
   fi
   chmod 4755 bin/su
   chmod 1777 tmp
@@ -53,7 +53,7 @@ for model in $models; do make_tree "$model"; done
 
 # Shared files are inside folders whose modes differ, and one path has a different type in each tree.
 chmod 700 trees/q80-us/bin
-chmod 750 trees/q90-us
+chmod 3750 trees/q90-us
 mkdir trees/q80-eu/lib
 echo libc > trees/q80-eu/lib/libc
 ln -s bin trees/q90-eu/lib
