@@ -4,6 +4,7 @@ import error
 import file_trees
 import io
 import ./names
+import ./parts
 import ./plan_folder
 import ./rebuild
 import ./scan
@@ -75,6 +76,11 @@ fn print_tree(plan: cli.File, model: Str) {
 fn run(command: Command) {
   // `survey` and `rebuild` save nothing.
   claim if command is not :plan(..) { file_trees.save_tree_with never called }
+
+  // The limit that a plan keeps to is the one on the command line.
+  claim before parts.add_all(_, _, _, _, limit) {
+    command is :plan(_, options) and limit == options.layers
+  }
 
   match command {
     :survey(trees) => print_survey(trees)

@@ -140,6 +140,22 @@ test "what doesn't fit in the layers allowed stays in the remainders" with scena
   })
 }
 
+test "a plan has up to 8 layers, unless it's given a limit" with scenarios {
+  with_tool(() => {
+    // Each of the 10 pairs of trees shares a file.
+    for first in 0..5 {
+      for second in 0..first {
+        for tree in [first, second] { write_file("t{tree}/{first}-{second}", "hello") }
+      }
+    }
+
+    for (option, count) in [("", 8), ("-n 9", 9), ("-n 99", 10)] {
+      expect run_command("plan t0 t1 t2 t3 t4 -o plan{count} {option}").exit_code == 0
+      expect io.list_names("plan{count}/layers").count(name => name.ends_with(".tar")) == count
+    }
+  })
+}
+
 test "the report says what each layer saves, and what more layers could" with scenarios {
   with_fleet(() => {
     report = lines([
