@@ -38,22 +38,44 @@ The exit code is 0 on success, 1 on a failure and 2 for a wrong command line. On
 100 trees of 30,000 files each (17 GB, already cached) took under a minute and 80 MB of memory.
 
 ## How far it's checked
+The proofs are about runs that finish. That a plan can be made for good trees at all is only tested.
+
 **Proved**
-- Adding a tree to the survey notes it for exactly the entries that were read from it.
-- Whichever layers are chosen, the entries listed for a model's layers and remainder are exactly
-  those noted for its tree, with none missing, none extra and none twice. Reading the trees, and
-  writing those lists out as archives, is only tested.
-- The search returns no more layers than were asked for.
-- Apart from saving a plan's folder, the program changes nothing on the disk.
+- Adding a tree to the survey notes it for exactly the entries that it's given. Reading them from the
+  disk, and adding the trees in the order named, is only tested.
+- Whichever layers are chosen, the entries that are handed over to be packed into a model's layers
+  and remainder are exactly those noted for its tree, with none missing, none extra and none twice.
+  These are the layers that the plan names for that model. The proof stops at those lists and names:
+  writing them as archives, listings and plan.json, and reading them back, is only tested.
+- No two models or layers have the same name, and no two archives do. Each layer's list of models
+  agrees with each model's list of layers.
+- A plan has no more layers than the command line allows. Each is chosen for two trees or more, and
+  holds an entry that costs bytes. What an entry costs is only tested.
+- Two entries have the same line in a listing only if their path, type, mode, and size and digest,
+  link text or device numbers all agree. That the fingerprint is a hash of those lines is only tested.
+- Apart from saving a plan's folder, the program changes nothing on the disk, and `survey` and
+  `rebuild` save nothing. The folder is only saved once it's been found to be outside every tree,
+  with permissions for its owner alone, and never in place of another.
+- Below a tree's top, the survey and the packing only use calls that don't follow links.
+
+The last two are about what's asked of Stet's library. That it does so on a disk is only tested.
+Being outside a tree goes by paths with their links resolved, so a second mount of a tree isn't seen.
 
 **Checked on every run**
-- Each file is hashed again as it's packed, and has to match the survey.
-- `rebuild` prints nothing unless the archives add up to the surveyed tree's fingerprint.
+- A file's size and modification time have to be the same after it's hashed as before.
+- Each file is hashed again as it's packed or rebuilt, and has to match.
+- `rebuild` prints nothing unless the archives add up to the surveyed tree's fingerprint. If an
+  archive's file changes after that check, `rebuild` fails partway, so look at its exit code.
 
 **Only tested**
 - Types, modes, contents and link text are read correctly, and GNU tar rebuilds awkward trees exactly.
-- A plan is whole or absent after a kill, a power cut or a failing disk, and is never saved over
-  something or inside a tree.
-- Every layer saves bytes, and the report's figures are right.
+  The listings, fingerprints and plan.json agree with Python's reading of those trees and archives.
+  Real devices are only tried if the tests run as root.
+- `rebuild` refuses archives that are damaged, or that differ from the survey in any one detail.
+- If a file is rewritten, replaced or removed during a run, or a link takes the place of a file or a
+  folder, the run fails or has the tree as it was before or after. One change is tried at a time.
+- A disk error during a survey never leaves an entry out.
+- A plan is whole or absent after a kill, a power cut or a failing disk.
+- The report's figures are right.
 - The layers are good ones. The search isn't exhaustive: on small random cases it saves at least
   99% of what the best choice would overall, and at least 90% in each.
