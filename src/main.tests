@@ -367,6 +367,7 @@ type Change =
   | file_to_link
   | folder_to_link
   | link_to_folder
+  | rename_folder
 
 fn below(dir: Str, path: Str) -> Path { system.any_path("{dir}/{path}") }
 
@@ -395,6 +396,7 @@ fn Change.make(self, dir: Str) {
       io.remove(below(dir, "tv/var"))
       io.rename(below(dir, "outside"), below(dir, "tv/var"))
     }
+    :rename_folder => io.rename(below(dir, "tv/etc"), below(dir, "tv/conf"))
   }
 }
 
