@@ -427,6 +427,36 @@ test "a survey that meets a change fails, or shows the tree before or after it" 
   })
 }
 
+// In the order that they're read, so something can be moved both ahead of the survey and behind it.
+const movable: List<Text> = ["a", "a/file", "b/sub", "b/sub/file", "c", "link"]
+const destinations: List<Text> = ["0", "a/file", "a/new", "b/sub/file", "c/new", "z", "../outside"]
+
+fn set_up_movable(dir: Str) {
+  for folder in ["a", "b/sub", "c"] { write_file("{dir}/tv/{folder}/file", folder.first_bytes(1)) }
+  file_details.make_symlink("/a", below(dir, "tv/link"))
+}
+
+test "wherever something is moved during a survey, it's never lost or seen twice" with scenarios {
+  (from, to) = (each(movable), each(destinations))
+  is_folder = from is "a" | "b/sub" | "c"
+  if to == from or to.starts_with("{from}/") or (is_folder and to.ends_with("file")) { return }
+
+  with_tool(() => {
+    for dir in ["before", "after"] { set_up_movable(dir) }
+    io.rename(below("after/tv", from), below("after/tv", to))
+    surveys = ["before", "after"].map(dir => run_command("survey {dir}/tv"))
+    expect surveys.all(survey => survey.exit_code == 0) and surveys[0] != surveys[1]
+
+    for (dir, outcome) in race(
+      "survey DIR/tv",
+      set_up_movable,
+      dir => io.rename(below("{dir}/tv", from), below("{dir}/tv", to)),
+    ) {
+      expect surveys.has(outcome) or is_refusal_about(outcome, "{dir}/tv")
+    }
+  })
+}
+
 test "a plan that meets a change is absent, or has the tree before or after it" with scenarios {
   with_tool(() => {
     change = each(Change.all)
