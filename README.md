@@ -63,6 +63,8 @@ Being outside a tree goes by paths with their links resolved, so a second mount 
 
 **Checked on every run**
 - A file's size and modification time have to be the same after it's hashed as before.
+- Once a tree has been read, it's walked again, and has to have the same paths, types, modes, sizes
+  and change times. A change within one tick of the disk's clock that keeps all those isn't seen.
 - Each file is hashed again as it's packed or rebuilt, and has to match.
 - `rebuild` prints nothing unless the archives add up to the surveyed tree's fingerprint. If an
   archive's file changes after that check, `rebuild` fails partway, so look at its exit code.
@@ -72,8 +74,9 @@ Being outside a tree goes by paths with their links resolved, so a second mount 
   The listings, fingerprints and plan.json agree with Python's reading of those trees and archives.
   Real devices are only tried if the tests run as root.
 - `rebuild` refuses archives that are damaged, or that differ from the survey in any one detail.
-- If a file is rewritten, replaced or removed during a run, or a link takes the place of a file or a
-  folder, the run fails or has the tree as it was before or after. One change is tried at a time.
+- If a file is rewritten, replaced or removed during a run, a file, folder or link is moved, or a link
+  takes the place of a file or a folder, the run fails or has the tree as it was before or after.
+  One change is tried at a time.
 - A disk error during a survey never leaves an entry out.
 - A plan is whole or absent after a kill, a power cut or a failing disk.
 - The report's figures are right.

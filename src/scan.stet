@@ -4,6 +4,7 @@ import file_details
 import file_trees
 import io
 import sha256
+import system
 import unix
 import ./entries { Content, Device, Entry }
 import ./survey { Survey }
@@ -29,7 +30,15 @@ pub fn survey_trees(paths: [Path]) -> Scanned {
   )
 }
 
-// Returns every entry of the tree, starting with its top. Fails if any of it can't be read.
+// Enough about an entry to tell later whether it has changed, without reading it again.
+data Stamp { kind: system.FileKind, mode: Int, size: Int, changed: system.FileTime }
+
+fn stamp_of(seen: unix.Metadata) -> Stamp {
+  Stamp { kind: seen.kind, mode: seen.mode, size: seen.size, changed: seen.changed }
+}
+
+// Returns every entry of the tree, starting with its top. Fails if any of it can't be read, or if
+// it changes meanwhile.
 pub fn read_tree(path: Path) -> List<Entry> {
   // Only the top is opened by its path. None of the other calls follows a link.
   claim before io.Folder.open_to_read(opened) { identical(opened, path) }
@@ -49,9 +58,38 @@ pub fn read_tree(path: Path) -> List<Entry> {
     Entry { path: [], mode: file_details.metadata_of(top).mode, content: :folder },
   ]
 
+  var stamps = Map<List<u8>, Stamp>()
+  each_below(top, (visit, metadata) => {
+    found.push(read_entry(visit, metadata))
+    stamps[visit.relative_path] = stamp_of(metadata)
+  })
+
+  fail_if_tree_changed(top, stamps)
+  found
+}
+
+// A walk misses whatever is moved to a place that it has passed, and says nothing about a folder
+// that goes before it's reached. So a second walk has to find just what the first did.
+fn fail_if_tree_changed(top: io.Folder, take stamps: Map<List<u8>, Stamp>) {
+  each_below(top, (visit, metadata) => {
+    if stamps.swap_remove(visit.relative_path) != stamp_of(metadata) {
+      fail file_trees.error_at(visit, :changed)
+    }
+  })
+
+  if stamps.keys().first() is some(gone) { fail top.error(system.decode_file_name(gone), :changed) }
+}
+
+fn each_below(top: io.Folder, on_found: fn(file_trees.WalkEntry, unix.Metadata) fails io.Error) {
   file_trees.walk_in(top, visit => {
     match visit.event {
-      :found(_) => found.push(read_entry(visit))
+      :found(kind) => {
+        metadata = file_trees.metadata_of(visit) else fail file_trees.error_at(visit, :changed)
+
+        // The walk enters a folder only if it was one when it was listed.
+        if kind != metadata.kind { fail file_trees.error_at(visit, :changed) }
+        on_found(visit, metadata)
+      }
       :failed(reason) => fail file_trees.error_at(visit, reason)
       :leaving(..) => {}
     }
@@ -61,18 +99,9 @@ pub fn read_tree(path: Path) -> List<Entry> {
     // The walk's paths start at the top, and the user also needs to know which tree it is.
     fail top.error(e.path, e.reason)
   }
-
-  found
 }
 
-fn read_entry(visit: file_trees.WalkEntry) -> Entry {
-  metadata = file_trees.metadata_of(visit) else fail file_trees.error_at(visit, :changed)
-
-  // The walk enters a folder only if it was one when it was listed.
-  if visit.event is :found(kind) and kind != metadata.kind {
-    fail file_trees.error_at(visit, :changed)
-  }
-
+fn read_entry(visit: file_trees.WalkEntry, metadata: unix.Metadata) -> Entry {
   content: Content = match metadata.kind {
     :folder => :folder
     :file => read_file(visit, metadata)
