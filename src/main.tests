@@ -288,6 +288,15 @@ test "a rebuild prints nothing if the plan is damaged or lacks the model" with s
   })
 }
 
+test "a rebuild is refused if another archive has been joined to a layer" with scenarios {
+  with_fleet(() => {
+    expect run_command("plan {fleet} -o plan").exit_code == 0
+    joined = io.read("plan/layers/2-eu.tar") + io.read("plan/remainders/q80-us.tar")
+    write_file("plan/layers/2-eu.tar", joined)
+    expect run_command("rebuild plan q80-eu") == refused("\"plan/layers/2-eu.tar\" is damaged")
+  })
+}
+
 fn refused(message: Str) -> CommandResult {
   CommandResult { exit_code: 1, stderr: "layers: {message}\n" }
 }
