@@ -77,3 +77,29 @@ test "well-formed archives are refused if they differ from the survey in any way
     }
   }
 }
+
+fn is_refused(layer: [u8]) -> Bool {
+  Fs.files["plan/layers/1.tar"] = copy layer
+  var printed = 0
+  write_tree("plan", "tv", piece => printed += piece.size) catch Refusal(_) { return printed == 0 }
+  false
+}
+
+// Other programs unpack these archives too, and may make something of bytes that this one skips.
+test "an archive is refused if any byte is changed, cut off or added" {
+  tree = [top, Entry { path: "n".repeat(120).bytes, mode: 0o644, content: file("one") }]
+  save_plan(tree, tree)
+  whole = archive_of(tree[1..])
+  expect not is_refused(whole)
+
+  for at in 0..whole.size {
+    var changed = copy whole
+    changed[at] ^= 1
+    expect is_refused(changed)
+    expect is_refused(whole[..at])
+  }
+
+  for added in [concat([[0]]), concat(["x"]), tar.archive_end(), whole] {
+    expect is_refused(whole + added)
+  }
+}
