@@ -35,4 +35,5 @@
 - A plan that's killed leaves `.partial-tree-of-NAME` beside it, which the next run for that name removes.
 - The same trees in the same order give the same plan, byte for byte.
 - In listings, spaces, backslashes, control characters and bytes that aren't UTF-8 are written `\xNN`.
+- `rebuild` refuses an archive that has anything after its end marker, even zeros.
 - `rebuild` won't print its archive to a terminal.

@@ -73,7 +73,8 @@ Being outside a tree goes by paths with their links resolved, so a second mount 
 - Types, modes, contents and link text are read correctly, and GNU tar rebuilds awkward trees exactly.
   The listings, fingerprints and plan.json agree with Python's reading of those trees and archives.
   Real devices are only tried if the tests run as root.
-- `rebuild` refuses archives that are damaged, or that differ from the survey in any one detail.
+- `rebuild` refuses an archive that has a byte changed, cut off or added, and well-formed archives
+  that differ from the survey in any one detail. It doesn't check the .txt files.
 - If a file is rewritten, replaced or removed during a run, a file, folder or link is moved, or a link
   takes the place of a file or a folder, the run fails or has the tree as it was before or after.
   One change is tried at a time.

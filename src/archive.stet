@@ -56,27 +56,42 @@ pub fn repack<E>(source: io.File, member: Member, add: fn([u8]) fails E) {
   }
 }
 
-// Reads the whole archive, and works out each file's digest.
+// Reads the whole archive, and works out each file's digest. Every other byte has to be just what
+// `pack` writes.
 pub fn read_members(source: io.File) -> List<Member> {
-  end = source.size()
-  var members = List<Member>(), at: Size = 0
-  loop {
-    start = tar.read_entry_start(size => {
-      if size > end - at { fail tar.Malformed {} }
-      piece = source.read_exact(at, size) else fail source.error(:changed)
-      at += size
-      piece
-    })
-
-    var member = Member { entry: start else return members, at }
-    if member.entry.content is :file(size, _) {
-      if size.round_up(tar.block_size) > end - at { fail tar.Malformed {} }
-      var hash = sha256.Sha256.new()
-      source.read_with(at: at, max_bytes: size, chunk => hash.add(chunk))
-      member.entry.content = :file(size, hash.digest())
-      at += size.round_up(tar.block_size)
+  var reader = Reader { source, end: source.size() }, members = List<Member>()
+  while tar.read_entry_start(size => reader.next(size)) is some(entry) {
+    var member = Member { entry, at: reader.at }
+    if entry.content is :file(size, _) {
+      member.entry.content = :file(size, reader.digest_of_next(size))
+      padding = tar.padding(size)
+      if reader.next(padding.size) != padding { fail tar.Malformed {} }
     }
 
     members.push(member)
   }
+
+  // `tar -i` would unpack whatever came after the end marker.
+  if reader.at != reader.end { fail tar.Malformed {} }
+  members
+}
+
+type Reader { source: read io.File, end: Size, at: Size = 0 }
+
+// Moves past this many bytes, and returns where they start.
+fn Reader.advance(edit self, size: Size) -> Size {
+  if size > @end - @at { fail tar.Malformed {} }
+  replace(edit @at, @at + size)
+}
+
+fn Reader.next(edit self, size: Size) -> List<u8> {
+  start = @advance(size)
+  @source.read_exact(start, size) else fail @source.error(:changed)
+}
+
+fn Reader.digest_of_next(edit self, size: Size) -> entries.Digest {
+  start = @advance(size)
+  var hash = sha256.Sha256.new()
+  @source.read_with(at: start, max_bytes: size, chunk => hash.add(chunk))
+  hash.digest()
 }

@@ -115,7 +115,10 @@ pub data Malformed {}
 // next bytes, as many as it's asked for. A header has no digest, so a file's is left as zeros.
 pub fn read_entry_start<E>(next: fn(Size) -> List<u8> fails E) -> Entry? {
   var block = next(block_size)
-  if block.all(byte => byte == 0) { return none }
+  if block.all(byte => byte == 0) {
+    if block + next(block_size) != archive_end() { fail Malformed {} }
+    return none
+  }
 
   var written = copy block, long_target: List<u8>? = none, long_name: List<u8>? = none
   for kind in [Kind.long_target, Kind.long_name] {
