@@ -83,6 +83,27 @@ test "a survey says which trees share each variant" with scenarios {
   })
 }
 
+// The models that a survey of these trees shows, which all have the same top folder.
+fn surveyed_models(trees: Str) -> List<Text> {
+  outcome = run_command("survey {trees}")
+  expect outcome.stderr == ""
+  (outcome.stdout.lines()[0].cut_last('\t').1 else "").words().map(name => Text(name))
+}
+
+test "a folder that a path leaves by .. isn't part of a model's name" with scenarios {
+  with_tool(() => {
+    for tree in ["q80", "eu/q80", "us/q80"] { write_file("{tree}/logo", "hello") }
+    expect surveyed_models("eu/../q80 us/q80") == ["q80", "us-q80"]
+  })
+}
+
+test "a tree is told apart from one of the same name in the folder above" with scenarios {
+  with_tool(() => {
+    for tree in ["rootfs", "/rootfs"] { write_file("{tree}/logo", "hello") }
+    expect surveyed_models("rootfs ../rootfs") == ["here-rootfs", "rootfs"]
+  })
+}
+
 const fleet = "q80-eu q90-eu q80-us"
 
 fn with_fleet(scene: fn()) {
