@@ -104,6 +104,36 @@ test "a tree is told apart from one of the same name in the folder above" with s
   })
 }
 
+// Ways to write the path of a folder that's given from the root. The working folder is /here.
+fn spellings(folder: Str) -> List<Text> {
+  var paths: List<Text> = ["/{folder}", "../{folder}/", "eu/../../{folder}", "/{folder}/bin/.."]
+  if folder.strip_prefix("here/") is some(relative) { paths += [relative, "us/../{relative}"] }
+  paths
+}
+
+test "however they're spelled, different folders are named, each after its own path"
+    with scenarios {
+  folders: List<Text> = ["q80", "here/q80", "here/eu/q80", "here/us/q80", "here/eu-q80"]
+  (first, second) = (each(0..folders.size), each(0..folders.size))
+  if first >= second { return }
+
+  with_tool(() => {
+    for folder in folders { write_file("/{folder}/bin/tv", "hello") }
+    others = folders.filter(folder => folder != folders[first] and folder != folders[second])
+    for company in [[], others] {
+      for one in spellings(folders[first]) {
+        for another in spellings(folders[second]) {
+          rest = company.map(folder => spellings(folder).last() else "").join(" ")
+          models = surveyed_models("{one} {another} {rest}")
+          for index, folder in [folders[first], folders[second]] + company {
+            expect "-{folder.replace("/", "-")}".ends_with("-{models[index]}")
+          }
+        }
+      }
+    }
+  })
+}
+
 const fleet = "q80-eu q90-eu q80-us"
 
 fn with_fleet(scene: fn()) {
