@@ -33,7 +33,7 @@
 - Sparse files are stored in full.
 - A plan can only be read by its owner, since it may hold files that were private in the trees.
 - A plan that's killed leaves `.partial-tree-of-NAME` beside it, which the next run for that name removes.
-- The same trees in the same order give the same plan, byte for byte.
+- The same trees, given by the same paths in the same order, give the same plan, byte for byte.
 - In listings, spaces, backslashes, control characters and bytes that aren't UTF-8 are written `\xNN`.
 - `rebuild` refuses an archive that has anything after its end marker, even zeros.
 - `rebuild` won't print its archive to a terminal.

@@ -26,7 +26,8 @@ With a folder for each model in trees/, such as q80-eu, q80-us and q90-eu:
 | plan.json | Which models use which layers, and a fingerprint of each surveyed tree |
 | report.txt, survey.txt | What `plan` printed, and what `survey` would |
 
-A model is named after its folder, or after more of its path if needed (eu/q80 becomes eu-q80). A
+A model is named after its folder, or after more of its path if needed (eu/q80 becomes eu-q80). If
+the paths as typed don't tell the trees apart, their full paths are used, with links resolved. A
 layer has a number, and a word if exactly its models have that word in their names.
 
 `rebuild` prints a model's layers and remainder as one archive. The parts are also ordinary GNU tar

@@ -50,7 +50,12 @@ fn spelled_out(tree: cli.File) -> Text {
 }
 
 fn model_names(trees: [cli.File]) -> List<Text> {
-  names.model_names(trees.map(tree => spelled_out(tree)))
+  names.model_names(trees.map(tree => spelled_out(tree))) catch names.SameName(clash) {
+    // What was typed may be too little to tell the trees apart, as with rootfs and ../rootfs.
+    names.model_names(trees.map(tree => io.real_path(tree.path()))) catch names.SameName(_) {
+      fail clash
+    }
+  }
 }
 
 fn print_survey(trees: [cli.File]) {

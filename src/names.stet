@@ -31,10 +31,16 @@ pub fn model_names(paths: [Text]) -> List<Text> {
   }
 }
 
+// The names that the path is sure to end with. Only the disk knows where a ".." leads, since it may
+// come after a link.
 fn folder_names(path: Str) -> List<Text> {
   var names = List<Text>()
   for name in path.split('/') {
-    if name is not "" | "." | ".." { names.push(name) }
+    match name {
+      "" | "." => {}
+      ".." => names.clear()
+      else => names.push(name)
+    }
   }
 
   names
