@@ -217,6 +217,7 @@ fn layers_of(plan: Plan, layer_names: [Text], tree: Size) -> List<Text> {
 
 // Adds a layer or a remainder, with the files' bytes taken from `tree`.
 fn add_part(edit folder: TreeWriter, part: Part, tree: Path, listed: [Entry]) -> Amount {
+  claim before io.Folder.open_to_read(opened) { identical(opened, tree) }
   claim before archive.pack(_, packed, _) { packed == listed }
   claim if succeeds { archive.pack.calls.size == 1 }
 

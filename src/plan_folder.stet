@@ -3,6 +3,7 @@ import file_trees
 import io
 import json
 import system
+import ./archive
 import ./manifest
 import ./names
 import ./parts
@@ -33,6 +34,16 @@ pub fn create(out: Path, trees: [Path], models: [Text], layer_limit: Size) -> Te
   claim before file_trees.save_tree_with(saved_as, _, _) {
     every tree in trees { io.is_within(saved_as, tree) returned false }
   }
+
+  // Nothing below a tree's top is read but by `read_tree` and `pack`, which follow no link.
+  claim never uses files except [
+    io.is_within,
+    io.Folder.open_to_read,
+    scan.read_tree,
+    archive.pack,
+    file_trees.save_tree_with,
+    file_trees.TreeWriter.add_file,
+  ]
 
   for index, tree in trees {
     if io.is_within(out, tree) { fail InsideTree { model: models[index] } }

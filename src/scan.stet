@@ -14,6 +14,8 @@ pub data Scanned { survey: Survey, fingerprints: List<Text> }
 
 // Reads several trees at a time, and numbers them in the order given.
 pub fn survey_trees(paths: [Path]) -> Scanned {
+  claim never uses files except [read_tree]
+
   cores.fold(
     paths,
     :in_order,
