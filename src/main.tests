@@ -422,6 +422,7 @@ fn race(
 // What another program may do to a tree during a run.
 type Change =
   | rewrite_file
+  | rewrite_keeping_time
   | replace_file
   | remove_file
   | file_to_link
@@ -442,6 +443,11 @@ fn Change.make(self, dir: Str) {
   key = below(dir, "tv/etc/key")
   match self {
     :rewrite_file => io.open_to_write(key).write_at(0, "HELLO again")
+    :rewrite_keeping_time => {
+      was = file_details.metadata(key, follow: false) else panic("the tree has this file")
+      io.open_to_write(key).write_at(0, "HELLO")
+      file_details.set_times(key, was.modified, was.accessed)
+    }
     :replace_file => io.rename(below(dir, "outside/key"), key)
     :remove_file => io.remove(key)
     :file_to_link => {
