@@ -8,6 +8,12 @@
   Above all, a set-user-ID file of another user's comes back as root's if root unpacks it.
 - **How many layers is "a limited number"?** The user chooses, and the default is 8. The limit is on
   the whole plan, and not on each model.
+- **Is one folder that's given twice two models?** `q80 ./q80` is refused, but by a link or a path
+  that gives it another name it counts twice, which adds to the savings. That lets two models share
+  a tree. The alternative is to refuse it.
+- **Does every folder name have to work as a model's?** A name of over 251 bytes, or one that starts
+  with `.partial-tree-of-`, can't name its remainder's files, so `plan` fails after the survey. A
+  link with another name gets around it. The alternative is to number the remainders' files.
 
 ## Rules that must always hold
 1. A model's layers and remainder give back its surveyed tree exactly: nothing is missing, nothing
@@ -32,7 +38,9 @@
   packed do, and otherwise the plan has the tree as it was surveyed.
 - Sparse files are stored in full.
 - A plan can only be read by its owner, since it may hold files that were private in the trees.
-- A plan that's killed leaves `.partial-tree-of-NAME` beside it, which the next run for that name removes.
+- A plan that's killed leaves `.partial-tree-of-NAME` beside it. The next run for that name removes
+  the unfinished plan in there, with anything that has been put into it.
+- If the report can't be printed, `plan` exits with 1, but the plan has been saved.
 - The same trees, given by the same paths in the same order, give the same plan, byte for byte.
 - In listings, spaces, backslashes, control characters and bytes that aren't UTF-8 are written `\xNN`.
 - `rebuild` refuses an archive that has anything after its end marker, even zeros.

@@ -36,7 +36,9 @@ Modes, links, pipes and devices are kept. **Owners, times, extended attributes a
 (see NOTES.md).
 
 The exit code is 0 on success, 1 on a failure and 2 for a wrong command line. On four cores, planning
-100 trees of 30,000 files each (17 GB, already cached) took under a minute and 80 MB of memory.
+100 equal trees of 30,000 files each (17 GB, already cached) took half a minute and 55 MB of memory.
+Memory grows with the number of distinct entries, and part of the time with that times the number of
+trees: 2,000 trees with 200 entries of their own each took over 20 seconds.
 
 ## How far it's checked
 The proofs are about runs that finish. That a plan can be made for good trees at all is only tested.
@@ -79,8 +81,11 @@ Being outside a tree goes by paths with their links resolved, so a second mount 
 - If a file is rewritten, replaced or removed during a run, a file, folder or link is moved, or a link
   takes the place of a file or a folder, the run fails or has the tree as it was before or after.
   One change is tried at a time.
+- Different folders get names that end their own paths, however those are typed.
 - A disk error during a survey never leaves an entry out.
 - A plan is whole or absent after a kill, a power cut or a failing disk.
 - The report's figures are right.
-- The layers are good ones. The search isn't exhaustive: on small random cases it saves at least
-  99% of what the best choice would overall, and at least 90% in each.
+- The layers are good ones. The search isn't exhaustive: on 150 small fixed cases it saves at least
+  99% of what the best choice would overall, and at least 90% in each. Those aren't bounds. Other
+  small cases have got 84%, and 200 trees that differ at random can get about two thirds of what an
+  even split into layers would save.
