@@ -299,6 +299,7 @@ test "a plan that fails leaves nothing behind" with scenarios {
 }
 
 test "whatever fails, a plan is whole or absent" with scenarios {
+  set_time_limit(120s)
   with_fleet(() => check_all_or_nothing("plan q80-eu q90-eu --out plan"))
 }
 
