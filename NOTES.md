@@ -33,9 +33,9 @@
 - An entry may be in several layers, as long as no model uses two of them.
 - A socket shows in a survey, but makes `plan` fail, since tar can't hold one.
 - A tree that's named by a link on the command line is opened. Mounts inside a tree are entered.
-- Trees should be left alone during a run. A change to an entry while its tree is being read fails
-  the run, even a new owner or hard link. After that, only surveyed bytes that are gone when they're
-  packed do, and otherwise the plan has the tree as it was surveyed.
+- Trees should be left alone during a run. Each is walked twice, and a change to an entry between
+  the walks fails the run, even a new owner or hard link. After that, only surveyed bytes that are
+  gone when they're packed do, and otherwise the plan has the tree as it was surveyed.
 - Sparse files are stored in full.
 - A plan can only be read by its owner, since it may hold files that were private in the trees.
 - A plan that's killed leaves `.partial-tree-of-NAME` beside it. The next run for that name removes
